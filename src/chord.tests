@@ -1,0 +1,42 @@
+test "each symbol has the notes that a musician would play" {
+  (symbol, notes) = each(
+    ("C", "C E G"),
+    ("Am", "A C E"),
+    ("Bdim", "B D F"),
+    ("Abaug", "Ab C E"),
+    ("Dsus2", "D E A"),
+    ("Dsus4", "D G A"),
+    ("F6", "F A C D"),
+    ("Fm6", "F Ab C D"),
+    ("G7", "G B D F"),
+    ("G7sus4", "G C D F"),
+    ("Bbmaj7", "Bb D F A"),
+    ("Dm7", "D F A C"),
+    ("Cmmaj7", "C Eb G B"),
+    ("Bm7b5", "B D F A"),
+    ("Bdim7", "B D F Ab"),
+    ("G9", "G A B D F"),
+    ("Cmaj9", "C D E G B"),
+    ("Dm9", "D E F A C"),
+  )
+
+  chord = Chord.parse(symbol)
+  expect chord.pitches().map(pitch => pitch_name(pitch, :flats)).join(" ") == notes
+  expect "{chord}" == symbol
+}
+
+test "a root reads back in either spelling" {
+  chord = Chord { root: each(0..12), quality: qualities.minor7 }
+  expect Chord.parse(chord.symbol(each(Spelling.all))) == chord
+}
+
+test "other text is refused" {
+  symbol = each("", "H", "c", "C 7", "Cm77", "é", "C♯")
+  expect Chord.parse(symbol) fails UnknownChord { .. }
+}
+
+expect Chord.parse("Cb") == Chord.parse("B")
+expect Chord.parse("G7").voicing(48) == [55, 59, 62, 65]
+expect Chord.parse("C").voicing(48) == [48, 52, 55]
+expect Chord.parse("G7").has(65) and not Chord.parse("G7").has(64)
+expect Chord { root: 0, quality: Intervals.of([14, 1, -11]) }.symbol() == "C(0 1 2)"
