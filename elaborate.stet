@@ -4,9 +4,13 @@ pub module
 
 import ./src/chord
 import ./src/pitch
+import ./src/scale
 
 pub type PitchClass = pitch.PitchClass
 pub type Intervals = pitch.Intervals
 pub type Spelling = pitch.Spelling
 pub type Chord = chord.Chord
 pub type UnknownChord = chord.UnknownChord
+pub type Scale = scale.Scale
+pub type Degree = scale.Degree
+pub type UnknownScale = scale.UnknownScale

@@ -56,7 +56,7 @@ pub fn Chord.voicing(self, lowest: u8) -> List<Int> {
 pub fn Chord.symbol(self, spelling: Spelling = :flats) -> Text {
   root = pitch_name(@root, spelling)
   if suffixes.first_where(entry => entry.1 == @quality) is some(known) { return root + known.0 }
-  "{root}({@quality.semitones().map(distance => "{distance}").join(" ")})"
+  "{root}{@quality}"
 }
 
 pub Chord is Shown {

@@ -36,6 +36,10 @@ pub fn Intervals.semitones(self) -> List<Int> {
   found
 }
 
+pub Intervals is Shown {
+  fn text(self) -> Text { "({@semitones().map(distance => "{distance}").join(" ")})" }
+}
+
 pub type Spelling = sharps | flats
 
 const sharp_names: List<Text> = ["C", "C#", "D", "D#", "E", "F", "F#", "G", "G#", "A", "A#", "B"]

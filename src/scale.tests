@@ -1,0 +1,32 @@
+fn chords_of(name: Str, notes: u8) -> Text {
+  scale = Scale.parse(name)
+  chords = List.filled_by(7, place => scale.chord_on(Degree(place + 1), notes))
+  chords.map(chord => chord.symbol(scale.spelling_of(chord.root))).join(" ")
+}
+
+expect chords_of("C major", 3) == "C Dm Em F G Am Bdim"
+expect chords_of("E major", 4) == "Emaj7 F#m7 G#m7 Amaj7 B7 C#m7 D#m7b5"
+expect chords_of("F minor", 3) == "Fm Gdim Ab Bbm Cm Db Eb"
+expect chords_of("D harmonic minor", 3) == "Dm Edim Faug Gm A Bb C#dim"
+expect chords_of("A melodic minor", 3) == "Am Bm Caug D E F#dim G#dim"
+
+test "each church mode is the white keys from its own tonic" {
+  name = each("D dorian", "E phrygian", "F lydian", "G mixolydian", "A minor", "B locrian")
+  scale = Scale.parse(name)
+  expect "{scale}" == name
+  for pitch in 0..12 {
+    expect (scale.degree_of(pitch) is none) == [1, 3, 6, 8, 10].has(pitch)
+  }
+}
+
+test "steps go round a scale of any size, in both directions" {
+  pentatonic = Scale { tonic: 0, mode: Intervals.of([0, 2, 4, 7, 9]) }
+  expect "{pentatonic}" == "C (0 2 4 7 9)"
+  expect pentatonic.degree_of(7) == 4
+  expect pentatonic.note(5, 2) == 2
+  expect pentatonic.note(1, -1) == 9
+  expect pentatonic.note(2, Int.max_value()) == 7
+}
+
+expect Scale.parse("C") fails UnknownScale { .. }
+expect Scale.parse("major") fails UnknownScale { .. }
