@@ -3,8 +3,10 @@
 pub module
 
 import ./src/chord
+import ./src/melody
 import ./src/pitch
 import ./src/scale
+import ./src/span
 
 pub type PitchClass = pitch.PitchClass
 pub type Intervals = pitch.Intervals
@@ -14,3 +16,9 @@ pub type UnknownChord = chord.UnknownChord
 pub type Scale = scale.Scale
 pub type Degree = scale.Degree
 pub type UnknownScale = scale.UnknownScale
+
+pub type Tick = span.Tick
+pub type Length = span.Length
+pub type Span = span.Span
+pub type Note = melody.Note
+pub type Clash = melody.Clash

@@ -1,0 +1,45 @@
+// The melody, and the user's table of what clashes with it.
+
+import ./chord { Chord }
+import ./pitch { Intervals, pitch_class, transpose }
+import ./span { Length, Span, Tick }
+
+// The pitch is a MIDI note number, though its octave doesn't matter.
+pub data Note { pitch: Int, start: Tick, length: Length, is_accented: Bool }
+
+// One row of the clash table. It describes a melody note, by semitones and in any octave.
+pub type Clash =
+  // The note is this far above one of the chord's notes. 1 is the usual "avoid note".
+  | above_any_tone(Int)
+  // The chord has this quality, and the note is this far above its root.
+  | above_root(Intervals, Int)
+  // The note isn't one of the chord's.
+  | outside_chord
+
+pub fn Clash.forbids(self, chord: Chord, pitch: Int) -> Bool {
+  match self {
+    :above_any_tone(distance) => chord.has(pitch_class(pitch) - pitch_class(distance))
+    :above_root(quality, distance) =>
+      chord.quality == quality and transpose(chord.root, distance) == pitch_class(pitch)
+    :outside_chord => not chord.has(pitch)
+  }
+}
+
+// No row of the table forbids the chord under an accented note that sounds during the span.
+pub spec fn suits_melody(chord: Chord, span: Span, melody: [Note], clashes: [Clash]) -> Bool {
+  every note in melody {
+    if note.is_accented and note.start < span.end and span.start < note.start + note.length {
+      every clash in clashes { not clash.forbids(chord, note.pitch) }
+    }
+  }
+}
+
+pub fn has_clash(chord: Chord, span: Span, melody: [Note], clashes: [Clash]) -> Bool {
+  claim result == not suits_melody(chord, span, melody, clashes)
+
+  melody.any(note => note.is_accent_in(span) and clashes.any(row => row.forbids(chord, note.pitch)))
+}
+
+fn Note.is_accent_in(self, span: Span) -> Bool {
+  @is_accented and @start < span.end and span.start < @start + @length
+}
