@@ -22,3 +22,4 @@ pub type Length = span.Length
 pub type Span = span.Span
 pub type Note = melody.Note
 pub type Clash = melody.Clash
+pub type Melody = melody.Melody

@@ -25,19 +25,25 @@ pub fn Clash.forbids(self, chord: Chord, pitch: Int) -> Bool {
   }
 }
 
+// The table comes with the notes, so that nobody gives a melody and finds that it has no effect.
+// The notes may be in any order, and may overlap.
+pub data Melody { notes: List<Note>, clashes: List<Clash> }
+
 // No row of the table forbids the chord under an accented note that sounds during the span.
-pub spec fn suits_melody(chord: Chord, span: Span, melody: [Note], clashes: [Clash]) -> Bool {
-  every note in melody {
+pub spec fn Melody.suits(self, chord: Chord, span: Span) -> Bool {
+  every note in @notes {
     if note.is_accented and note.start < span.end and span.start < note.start + note.length {
-      every clash in clashes { not clash.forbids(chord, note.pitch) }
+      every row in @clashes { not row.forbids(chord, note.pitch) }
     }
   }
 }
 
-pub fn has_clash(chord: Chord, span: Span, melody: [Note], clashes: [Clash]) -> Bool {
-  claim result == not suits_melody(chord, span, melody, clashes)
+pub fn Melody.clashes_with(self, chord: Chord, span: Span) -> Bool {
+  claim result == not @suits(chord, span)
 
-  melody.any(note => note.is_accent_in(span) and clashes.any(row => row.forbids(chord, note.pitch)))
+  @notes.any(
+    note => note.is_accent_in(span) and @clashes.any(row => row.forbids(chord, note.pitch))
+  )
 }
 
 fn Note.is_accent_in(self, span: Span) -> Bool {

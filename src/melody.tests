@@ -19,7 +19,9 @@ test "a note counts only if it's accented, and for as long as it sounds" {
   span = Span { start: 4, end: 7 }
   shares_a_tick = List.filled_by(note.length, tick => note.start + tick).any(tick => span.has(tick))
 
-  expect has_clash(Chord.parse("C"), span, [note], [:above_any_tone(1)])
-    == (note.is_accented and shares_a_tick)
-  expect not has_clash(Chord.parse("C"), span, [note], [])
+  expect Melody { notes: [note], clashes: [:above_any_tone(1)] }.clashes_with(
+    Chord.parse("C"),
+    span,
+  ) == (note.is_accented and shares_a_tick)
+  expect not Melody { notes: [note], clashes: [] }.clashes_with(Chord.parse("C"), span)
 }
