@@ -4,9 +4,11 @@ pub module
 
 import ./src/chord
 import ./src/melody
+import ./src/outline
 import ./src/pitch
 import ./src/scale
 import ./src/span
+import ./src/timeline
 
 pub type PitchClass = pitch.PitchClass
 pub type Intervals = pitch.Intervals
@@ -23,3 +25,8 @@ pub type Span = span.Span
 pub type Note = melody.Note
 pub type Clash = melody.Clash
 pub type Melody = melody.Melody
+pub type Anchor = outline.Anchor
+pub type Outline = outline.Outline
+pub type OutlineError = outline.OutlineError
+
+pub type TimedChord = timeline.TimedChord

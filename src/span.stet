@@ -10,3 +10,5 @@ pub data Span { start: Tick, end: Tick }
 pub fn Span.length(self) -> Int { @end - @start }
 
 pub fn Span.has(self, tick: Int) -> Bool { @start <= tick < @end }
+
+pub fn Span.contains(self, inner: Span) -> Bool { @start <= inner.start and inner.end <= @end }

@@ -1,0 +1,69 @@
+// What the user starts from.
+
+import ./chord { Chord }
+import ./melody { Melody }
+import ./scale { Scale }
+import ./span { Length, Tick }
+
+pub data Anchor {
+  chord: Chord,
+  length: Length,
+  // The ticks on which this chord has to sound, counted from its own start.
+  marks: List<Tick> = [0],
+}
+
+// The anchors follow one another from tick 0, where the melody's time starts too.
+pub data Outline {
+  scale: Scale,
+  anchors: List<Anchor>,
+  melody: Melody = Melody { notes: [], clashes: [] },
+}
+
+// Each case holds the index of the anchor that's at fault.
+pub type OutlineError = anchor_too_short(Size) | mark_outside_anchor(Size) | too_long(Size)
+
+pub OutlineError is Shown {
+  fn text(self) -> Text {
+    match self {
+      :anchor_too_short(index) => "anchors[{index}] is shorter than min_length"
+      :mark_outside_anchor(index) => "anchors[{index}] has a mark at or after its own end"
+      :too_long(index) => "anchors[{index}] ends after the last tick, which is 2^56"
+    }
+  }
+}
+
+pub spec fn Outline.length(self) -> Int { @anchors.sum(anchor => anchor.length) }
+
+pub spec fn Outline.start_of(self, index: Int) -> Int {
+  require 0 <= index <= @anchors.size
+
+  @anchors[..index].sum(anchor => anchor.length)
+}
+
+// The anchors, just as they are, keep every promise that's made of a progression.
+pub spec fn Outline.is_playable(self, min_length: Int) -> Bool {
+  @length() <= 1 << 56 and every anchor in @anchors {
+    anchor.length >= min_length and every mark in anchor.marks { mark < anchor.length }
+  }
+}
+
+// Checks the outline, and returns the tick where each anchor starts, and then where the last ends.
+pub fn boundaries_of(outline: Outline, min_length: Length) -> List<Tick> fails OutlineError {
+  claim succeeds == outline.is_playable(min_length)
+  claim if succeeds {
+    result.size == outline.anchors.size + 1
+      and every index, tick in result { tick == outline.start_of(index) }
+  }
+
+  var boundaries: List<Tick> = [0]
+  for index, anchor in outline.anchors {
+    invariant boundaries.size == index + 1
+    invariant every earlier, tick in boundaries { tick == outline.start_of(earlier) }
+
+    if anchor.length < min_length { fail :anchor_too_short(index) }
+    if anchor.marks.any(mark => mark >= anchor.length) { fail :mark_outside_anchor(index) }
+    boundaries.push(Tick.of(boundaries[index] + anchor.length) else fail :too_long(index))
+  }
+
+  boundaries
+}

@@ -1,0 +1,109 @@
+// The chords as they stand. The search may propose any change, and this module decides whether it's
+// allowed, so none of the promises about time, anchors and the melody depends on the search.
+
+import ./chord { Chord }
+import ./outline { Outline, OutlineError, boundaries_of }
+import ./span { Length, Span, Tick }
+
+pub data TimedChord {
+  span: Span,
+  chord: Chord,
+  // The index of the anchor whose time this chord is in.
+  anchor: Size,
+}
+
+// The chords fill the ticks from `start` to `end` in order, with no gap and no overlap.
+pub spec fn tiles(chords: [TimedChord], start: Int, end: Int) -> Bool {
+  if chords.size == 0 { return start == end }
+  chords[0].span.start == start
+    and chords[chords.size - 1].span.end == end
+    and every at in 1..chords.size { chords[at - 1].span.end == chords[at].span.start }
+}
+
+// The chord is inside its anchor's time. Unless it's that anchor's own chord, it keeps off the
+// marked ticks and suits the melody.
+pub spec fn respects(timed: TimedChord, outline: Outline) -> Bool {
+  anchor = outline.anchors.get(timed.anchor) else return false
+  start = outline.start_of(timed.anchor)
+  is_unmarked = every mark in anchor.marks {
+    not (timed.span.start <= start + mark < timed.span.end)
+  }
+
+  start <= timed.span.start
+    and timed.span.end <= start + anchor.length
+    and (timed.chord == anchor.chord
+      or (is_unmarked and outline.melody.suits(timed.chord, timed.span)))
+}
+
+pub type Timeline {
+  pub readonly outline: Outline,
+  pub readonly min_length: Length,
+  pub readonly chords: List<TimedChord>,
+  boundaries: List<Tick>,
+}
+  claim @boundaries.size == @outline.anchors.size + 1
+    and every index, tick in @boundaries { tick == @outline.start_of(index) }
+  claim tiles(@chords, 0, @outline.length())
+  claim every timed in @chords { timed.span.length() >= @min_length }
+  claim every timed in @chords { respects(timed, @outline) }
+
+// Starts with one chord for each anchor.
+pub fn Timeline.new(outline: Outline, min_length: Length) -> Timeline fails OutlineError {
+  claim succeeds == outline.is_playable(min_length)
+  claim if succeeds {
+    identical(result.outline, outline)
+      and result.min_length == min_length
+      and result.chords.size == outline.anchors.size
+  }
+
+  boundaries = boundaries_of(outline, min_length)
+  chords = List.filled_by(outline.anchors.size, anchor => TimedChord {
+    span: Span { start: boundaries[anchor], end: boundaries[anchor + 1] },
+    chord: outline.anchors[anchor].chord,
+    anchor,
+  })
+
+  Timeline { outline, min_length, chords, boundaries }
+}
+
+// Puts the pieces in place of the chord at this position, or returns false and changes nothing.
+pub fn Timeline.replace(edit self, at: Size, pieces: [TimedChord]) -> Bool {
+  require at < @chords.size
+  claim identical(@outline, old @outline) and @min_length == old @min_length
+  claim @chords
+    == if result { (old @chords)[..at] + pieces + (old @chords)[at + 1..] } else { old @chords }
+
+  replaced = @chords[at]
+  if not fills(pieces, replaced.span) { return false }
+  if not pieces.all(piece => @allows(piece, replaced)) { return false }
+
+  @chords.replace_range(at, at + 1, pieces)
+  true
+}
+
+fn fills(pieces: [TimedChord], span: Span) -> Bool {
+  claim result == tiles(pieces, span.start, span.end)
+
+  var reached = span.start
+  for at, piece in pieces {
+    invariant tiles(pieces[..at], span.start, reached)
+
+    if piece.span.start != reached { return false }
+    reached = piece.span.end
+  }
+
+  reached == span.end
+}
+
+fn Timeline.allows(self, piece: TimedChord, replaced: TimedChord) -> Bool {
+  claim if result { piece.span.length() >= @min_length }
+  claim if result and respects(replaced, @outline) { respects(piece, @outline) }
+
+  if piece.anchor != replaced.anchor or not replaced.span.contains(piece.span) { return false }
+  if piece.span.length() < @min_length { return false }
+  if piece.chord == replaced.chord { return true }
+
+  start = @boundaries[piece.anchor]
+  is_marked = @outline.anchors[piece.anchor].marks.any(mark => piece.span.has(start + mark))
+  not is_marked and not @outline.melody.clashes_with(piece.chord, piece.span)
+}
