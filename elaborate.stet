@@ -5,6 +5,7 @@ pub module
 import ./src/chord
 import ./src/melody
 import ./src/outline
+import ./src/part
 import ./src/pitch
 import ./src/scale
 import ./src/span
@@ -30,3 +31,10 @@ pub type Outline = outline.Outline
 pub type OutlineError = outline.OutlineError
 
 pub type TimedChord = timeline.TimedChord
+
+pub type Harmony = part.Harmony
+pub type Part = part.Part
+pub type Root = part.Root
+pub type Tones = part.Tones
+pub type Borrowing = part.Borrowing
+pub type Share = part.Share
