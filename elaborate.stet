@@ -10,6 +10,7 @@ import ./src/pitch
 import ./src/scale
 import ./src/span
 import ./src/timeline
+import ./src/tree
 
 pub type PitchClass = pitch.PitchClass
 pub type Intervals = pitch.Intervals
@@ -38,3 +39,9 @@ pub type Root = part.Root
 pub type Tones = part.Tones
 pub type Borrowing = part.Borrowing
 pub type Share = part.Share
+
+pub type Tree = tree.Tree
+pub type Node = tree.Node
+pub type NodeId = tree.NodeId
+pub type Cause = tree.Cause
+pub type Role = tree.Role

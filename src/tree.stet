@@ -1,0 +1,68 @@
+// The tree that explains a progression. Its roots are the anchors, and its leaves are the chords
+// that sound.
+
+import ./part { Harmony }
+import ./span { Span }
+
+pub type NodeId = Size
+
+// How a chord is related to its source.
+pub type Role = continues | prepares | replaces
+
+pub data Cause {
+  // The name of the rule that made this node.
+  rule: Text,
+  role: Role,
+  // The chord that this one was made from. That's its parent, unless it prepares the chord that
+  // came after its parent.
+  source: NodeId,
+}
+
+pub data Node {
+  span: Span,
+  harmony: Harmony,
+  // This is none for an anchor.
+  cause: Cause? = none,
+  // The nodes that share out this one's time, in order.
+  children: List<NodeId> = [],
+}
+
+// A node's id is its index, and nodes are in the order that they were made.
+pub type Tree { pub readonly nodes: List<Node> = [] }
+  // No explanation goes round in a circle.
+  claim every id, node in @nodes {
+    if node.cause is some(cause) { cause.source < id }
+  }
+
+internal fn Tree.new() -> Tree { Tree {} }
+
+internal fn Tree.add_anchor(edit self, span: Span, harmony: Harmony) {
+  @nodes.push(Node { span, harmony })
+}
+
+internal fn Tree.add_child(edit self, parent: NodeId, take child: Node) {
+  require child.cause is some(cause) and cause.source < @nodes.size
+
+  @nodes[parent].children.push(@nodes.size)
+  @nodes.push(child)
+}
+
+// Returns the anchor that a node comes from, and then each chord that a rule made from the one
+// before it. A node that only continues its source is left out, since it explains nothing.
+pub fn Tree.chain(self, id: NodeId) -> List<Node> {
+  require id < @nodes.size
+  claim terminates
+  claim result.size > 0 and result[0].cause is none
+
+  var chain = List<Node>(), at = id
+  while @nodes[at].cause is some(cause) {
+    decreases at
+
+    if cause.role != :continues { chain.push(@nodes[at]) }
+    at = cause.source
+  }
+
+  chain.push(@nodes[at])
+  chain.reverse()
+  chain
+}
