@@ -4,14 +4,18 @@ pub module
 
 import ./src/chord
 import ./src/melody
-import ./src/outline
+import ./src/outline as outlines
 import ./src/part
 import ./src/pitch
+import ./src/progression
+import ./src/rule
 import ./src/scale
+import ./src/search
 import ./src/span
 import ./src/timeline
 import ./src/tree
 
+// Pitch
 pub type PitchClass = pitch.PitchClass
 pub type Intervals = pitch.Intervals
 pub type Spelling = pitch.Spelling
@@ -20,28 +24,42 @@ pub type UnknownChord = chord.UnknownChord
 pub type Scale = scale.Scale
 pub type Degree = scale.Degree
 pub type UnknownScale = scale.UnknownScale
+pub type Harmony = part.Harmony
 
+// Time
 pub type Tick = span.Tick
 pub type Length = span.Length
 pub type Span = span.Span
+
+// The outline
+pub type Outline = outlines.Outline
+pub type OutlineError = outlines.OutlineError
+pub type Anchor = outlines.Anchor
+pub type Melody = melody.Melody
 pub type Note = melody.Note
 pub type Clash = melody.Clash
-pub type Melody = melody.Melody
-pub type Anchor = outline.Anchor
-pub type Outline = outline.Outline
-pub type OutlineError = outline.OutlineError
 
-pub type TimedChord = timeline.TimedChord
-
-pub type Harmony = part.Harmony
+// The rules
+pub type Rule = rule.Rule
+pub type Action = rule.Action
 pub type Part = part.Part
 pub type Root = part.Root
 pub type Tones = part.Tones
 pub type Borrowing = part.Borrowing
 pub type Share = part.Share
+pub type Options = search.Options
 
+// The result
+pub type Progression = progression.Progression
+pub type TimedChord = timeline.TimedChord
 pub type Tree = tree.Tree
 pub type Node = tree.Node
 pub type NodeId = tree.NodeId
 pub type Cause = tree.Cause
 pub type Role = tree.Role
+
+// Divides the longest chord by one of the rules, again and again, until there are
+// `options.busyness` chords or no rule fits. The result's `shortfall` says which it was.
+pub fn expand(outline: Outline, rules: [Rule], options: Options) -> Progression fails OutlineError {
+  search.run(outline, rules, options)
+}

@@ -53,8 +53,11 @@ pub fn Scale.chord_on(self, degree: Degree, notes: u8 = 3) -> Chord {
   Chord { root, quality: Intervals.of(distances) }
 }
 
+// Returns the chord's symbol as it's written in this key: G#m in E major, but Abm in C minor.
+pub fn Scale.symbol_of(self, chord: Chord) -> Text { chord.symbol(@spelling_of(chord.root)) }
+
 // Spells a pitch by whichever of its names is nearer to the tonic on the line of fifths.
-pub fn Scale.spelling_of(self, pitch: PitchClass) -> Spelling {
+fn Scale.spelling_of(self, pitch: PitchClass) -> Spelling {
   // Major keys are written from D flat to F sharp, and minor keys from E flat to G sharp.
   tonic_place = fifths_above_c(@tonic, lowest: if @mode.has(4) { -5 } else { -3 })
   if fifths_above_c(pitch, lowest: tonic_place - 5) > 0 { :sharps } else { :flats }

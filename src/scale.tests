@@ -1,7 +1,7 @@
 fn chords_of(name: Str, notes: u8) -> Text {
   scale = Scale.parse(name)
   chords = List.filled_by(7, place => scale.chord_on(Degree(place + 1), notes))
-  chords.map(chord => chord.symbol(scale.spelling_of(chord.root))).join(" ")
+  chords.map(chord => scale.symbol_of(chord)).join(" ")
 }
 
 expect chords_of("C major", 3) == "C Dm Em F G Am Bdim"

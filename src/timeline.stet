@@ -4,12 +4,15 @@
 import ./chord { Chord }
 import ./outline { Outline, OutlineError, boundaries_of }
 import ./span { Length, Span, Tick }
+import ./tree { NodeId }
 
 pub data TimedChord {
   span: Span,
   chord: Chord,
   // The index of the anchor whose time this chord is in.
   anchor: Size,
+  // Its leaf in the tree.
+  node: NodeId,
 }
 
 // The chords fill the ticks from `start` to `end` in order, with no gap and no overlap.
@@ -47,7 +50,7 @@ pub type Timeline {
   claim every timed in @chords { timed.span.length() >= @min_length }
   claim every timed in @chords { respects(timed, @outline) }
 
-// Starts with one chord for each anchor.
+// Starts with one chord for each anchor. The anchors are the tree's first nodes.
 pub fn Timeline.new(outline: Outline, min_length: Length) -> Timeline fails OutlineError {
   claim succeeds == outline.is_playable(min_length)
   claim if succeeds {
@@ -61,6 +64,7 @@ pub fn Timeline.new(outline: Outline, min_length: Length) -> Timeline fails Outl
     span: Span { start: boundaries[anchor], end: boundaries[anchor + 1] },
     chord: outline.anchors[anchor].chord,
     anchor,
+    node: anchor,
   })
 
   Timeline { outline, min_length, chords, boundaries }

@@ -3,7 +3,7 @@ import ./outline { Anchor }
 import ./scale { Scale }
 
 fn piece(symbol: Str, start: Tick, end: Tick, anchor: Size = 1) -> TimedChord {
-  TimedChord { span: Span { start, end }, chord: Chord.parse(symbol), anchor }
+  TimedChord { span: Span { start, end }, chord: Chord.parse(symbol), anchor, node: anchor }
 }
 
 // G, and then C from tick 4 to 12, which is marked at tick 8. The melody has an accented F at 5.

@@ -1,0 +1,39 @@
+// Works out the nodes that a rule would put in a chord's place.
+
+import ./part { Harmony, Share }
+import ./rhythm
+import ./rule { Rule }
+import ./scale { Scale }
+import ./span { Length }
+import ./tree { Cause, Node, NodeId, Role, Tree }
+
+// One way to share out the time of the chord `host`.
+pub data Rewrite { rule: read Rule, host: NodeId }
+
+// A chord that has a share of the time, but no span yet.
+type Piece { harmony: Harmony, share: Share, role: Role, source: NodeId }
+
+// Returns none if the rule doesn't apply, or the grid has no room for its chords.
+pub fn Rewrite.children(self, tree: Tree, home: Scale, grid: Length) -> List<Node>? {
+  pieces = try @pieces(tree, home)
+  spans = try rhythm.divide(tree.nodes[@host].span, pieces.map(piece => piece.share), grid)
+
+  var children = List<Node>()
+  for index, piece in pieces {
+    cause = Cause { rule: @rule.name, role: piece.role, source: piece.source }
+    children.push(Node { span: spans[index], harmony: piece.harmony, cause })
+  }
+
+  children
+}
+
+fn Rewrite.pieces(self, tree: Tree, home: Scale) -> List<Piece>? {
+  host = tree.nodes[@host].harmony
+  var pieces = List<Piece>()
+  for index, harmony in try @rule.build(host, home) {
+    role: Role = if harmony == host { :continues } else { :replaces }
+    pieces.push(Piece { harmony, share: @rule.parts[index].share, role, source: @host })
+  }
+
+  pieces
+}

@@ -1,0 +1,37 @@
+// The user's rules, and what each would make of a chord.
+
+import ./part { Harmony, Part }
+import ./pitch { Intervals }
+import ./scale { Degree, Scale }
+
+pub type Action =
+  // The parts take all of the target's time.
+  | replace
+
+pub data Rule {
+  // This is what explanations call the rule.
+  name: Text,
+  action: Action,
+  parts: List<Part>,
+  // The qualities that a target may have. If there are none, any will do.
+  qualities: List<Intervals> = [],
+  // The degrees of its own key that a target's root may be on. If there are none, any will do.
+  degrees: List<Degree> = [],
+  // How often it's chosen, relative to the other rules that fit. 0 turns it off.
+  weight: u32 = 1,
+} where parts.size > 0
+
+// Returns a chord for each part, or none if the rule doesn't apply to this target.
+internal fn Rule.build(self, target: Harmony, home: Scale) -> List<Harmony>? {
+  if not @accepts(target) { return none }
+
+  var built = List<Harmony>()
+  for recipe in @parts { built.push(try recipe.build(target, home)) }
+  built
+}
+
+fn Rule.accepts(self, target: Harmony) -> Bool {
+  if not @qualities.is_empty() and not @qualities.has(target.chord.quality) { return false }
+  if @degrees.is_empty() { return true }
+  target.key.degree_of(target.chord.root) is some(degree) and @degrees.has(degree)
+}

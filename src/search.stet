@@ -1,0 +1,115 @@
+// Chooses which chord to elaborate next, and by which rule. The timeline has the last word.
+
+import random
+import ./outline { Outline, OutlineError }
+import ./part { Harmony }
+import ./progression { Progression }
+import ./rewrite { Rewrite }
+import ./rule { Rule }
+import ./span { Length }
+import ./timeline { TimedChord, Timeline, respects, tiles }
+import ./tree { Node, NodeId, Tree }
+
+pub data Options {
+  // How many chords the progression should have, counting the anchors.
+  busyness: Size,
+  // No chord is shorter than this many ticks.
+  min_length: Length,
+  // A chord is only divided at a multiple of this many ticks, such as a beat.
+  grid: Length = 1,
+  // The same inputs and seed give the same progression.
+  seed: Int = 0,
+}
+
+// A chord that's waiting to be divided.
+type Turn { node: NodeId, length: Int, tie_break: u64 }
+
+fn goes_first(a: Turn, b: Turn) -> Bool { (a.length, a.tie_break) > (b.length, b.tie_break) }
+
+type Search {
+  rules: [Rule],
+  options: Options,
+  timeline: Timeline,
+  rng: random.Rng,
+  tree: Tree = Tree.new(),
+  turns: Heap<Turn> = Heap(),
+}
+
+pub fn run(outline: Outline, rules: [Rule], options: Options) -> Progression fails OutlineError {
+  claim succeeds == outline.is_playable(options.min_length)
+  claim if succeeds { tiles(result.chords, 0, outline.length()) }
+  claim if succeeds {
+    every timed in result.chords {
+      timed.span.length() >= options.min_length and respects(timed, outline)
+    }
+  }
+
+  timeline = Timeline.new(outline, options.min_length)
+  var search = Search { rules, options, timeline, rng: random.new(options.seed) }
+  search.plant_anchors()
+  search.divide_until_busy()
+
+  shortfall = Size(max(options.busyness - search.timeline.chords.size, 0))
+  Progression { scale: outline.scale, chords: search.timeline.chords, tree: search.tree, shortfall }
+}
+
+fn Search.plant_anchors(edit self) {
+  for at in 0..@timeline.chords.size {
+    timed = @timeline.chords[at]
+    @tree.add_anchor(timed.span, Harmony { chord: timed.chord, key: @timeline.outline.scale })
+    @queue(at)
+  }
+}
+
+fn Search.divide_until_busy(edit self) {
+  while @room() > 0 {
+    turn = @turns.pop(goes_first) else return
+    _ = @divide(@position_of(turn.node))
+  }
+}
+
+// How many more chords are wanted.
+fn Search.room(self) -> Int { @options.busyness - @timeline.chords.size }
+
+fn Search.position_of(self, leaf: NodeId) -> Size {
+  start = @tree.nodes[leaf].span.start
+  @timeline.chords.partition_point(timed => timed.span.start < start)
+}
+
+fn Search.queue(edit self, at: Size) {
+  timed = @timeline.chords[at]
+  tie_break = random.stream(@options.seed, timed.node + 1).next()
+  @turns.push(Turn { node: timed.node, length: timed.span.length(), tie_break }, goes_first)
+}
+
+// Draws rules by weight until one fits, and returns false if none does.
+fn Search.divide(edit self, at: Size) -> Bool {
+  host = @timeline.chords[at].node
+  rules = @rules
+  var untried = rules.map(rule => Rewrite { rule, host })
+  while @rng.weighted(untried.map(rewrite => F64(rewrite.rule.weight))) is some(drawn) {
+    rewrite = untried.swap_remove(drawn)
+    children = rewrite.children(@tree, @timeline.outline.scale, @options.grid) else continue
+    if 1 <= children.size - 1 <= @room() and @graft(at, children) {
+      for changed in at..at + children.size { @queue(changed) }
+      return true
+    }
+  }
+
+  false
+}
+
+// Puts the children in place of the chord at this position, if the timeline allows it.
+fn Search.graft(edit self, at: Size, children: [Node]) -> Bool {
+  host = @timeline.chords[at]
+  pieces = List.filled_by(children.size, index => TimedChord {
+    span: children[index].span,
+    chord: children[index].harmony.chord,
+    anchor: host.anchor,
+    node: @tree.nodes.size + index,
+  })
+
+  if not @timeline.replace(at, pieces) { return false }
+  for child in children { @tree.add_child(host.node, child) }
+  true
+}
