@@ -7,8 +7,21 @@ import ./scale { Scale }
 import ./span { Length }
 import ./tree { Cause, Node, NodeId, Role, Tree }
 
-// One way to share out the time of the chord `host`.
-pub data Rewrite { rule: read Rule, host: NodeId }
+// One way to share out the time of the chord `host`. The rule is applied to `target`, which is
+// either the host or the chord after it.
+pub data Rewrite { rule: read Rule, host: NodeId, target: NodeId }
+
+pub fn rewrites_of(rules: [Rule], host: NodeId, next: NodeId?) -> List<Rewrite> {
+  var rewrites = List<Rewrite>()
+  for rule in rules {
+    rewrites.push(Rewrite { rule, host, target: host })
+    if rule.action == :precede and next is some(target) {
+      rewrites.push(Rewrite { rule, host, target })
+    }
+  }
+
+  rewrites
+}
 
 // A chord that has a share of the time, but no span yet.
 type Piece { harmony: Harmony, share: Share, role: Role, source: NodeId }
@@ -30,9 +43,18 @@ pub fn Rewrite.children(self, tree: Tree, home: Scale, grid: Length) -> List<Nod
 fn Rewrite.pieces(self, tree: Tree, home: Scale) -> List<Piece>? {
   host = tree.nodes[@host].harmony
   var pieces = List<Piece>()
-  for index, harmony in try @rule.build(host, home) {
-    role: Role = if harmony == host { :continues } else { :replaces }
-    pieces.push(Piece { harmony, share: @rule.parts[index].share, role, source: @host })
+  for index, harmony in try @rule.build(tree.nodes[@target].harmony, home) {
+    role: Role = match @rule.action {
+      :precede => :prepares
+      :replace => if harmony == host { :continues } else { :replaces }
+    }
+
+    pieces.push(Piece { harmony, share: @rule.parts[index].share, role, source: @target })
+  }
+
+  if @rule.action == :precede {
+    kept = Piece { harmony: host, share: @rule.kept_share, role: :continues, source: @host }
+    pieces.insert(if @target == @host { pieces.size } else { 0 }, kept)
   }
 
   pieces

@@ -1,10 +1,13 @@
 // The user's rules, and what each would make of a chord.
 
-import ./part { Harmony, Part }
+import ./part { Harmony, Part, Share }
 import ./pitch { Intervals }
 import ./scale { Degree, Scale }
 
 pub type Action =
+  // The parts come just before the target. They take the start of its time, or the end of the
+  // previous chord's.
+  | precede
   // The parts take all of the target's time.
   | replace
 
@@ -13,6 +16,8 @@ pub data Rule {
   name: Text,
   action: Action,
   parts: List<Part>,
+  // For `:precede`, the share that's kept by the chord whose time is taken.
+  kept_share: Share = 1,
   // The qualities that a target may have. If there are none, any will do.
   qualities: List<Intervals> = [],
   // The degrees of its own key that a target's root may be on. If there are none, any will do.

@@ -4,7 +4,7 @@ import random
 import ./outline { Outline, OutlineError }
 import ./part { Harmony }
 import ./progression { Progression }
-import ./rewrite { Rewrite }
+import ./rewrite { rewrites_of }
 import ./rule { Rule }
 import ./span { Length }
 import ./timeline { TimedChord, Timeline, respects, tiles }
@@ -64,7 +64,7 @@ fn Search.plant_anchors(edit self) {
 fn Search.divide_until_busy(edit self) {
   while @room() > 0 {
     turn = @turns.pop(goes_first) else return
-    _ = @divide(@position_of(turn.node))
+    if @tree.nodes[turn.node].children.is_empty() { _ = @divide(@position_of(turn.node)) }
   }
 }
 
@@ -78,6 +78,8 @@ fn Search.position_of(self, leaf: NodeId) -> Size {
 
 fn Search.queue(edit self, at: Size) {
   timed = @timeline.chords[at]
+
+  // A chord may be queued more than once, and that mustn't improve its place.
   tie_break = random.stream(@options.seed, timed.node + 1).next()
   @turns.push(Turn { node: timed.node, length: timed.span.length(), tie_break }, goes_first)
 }
@@ -85,13 +87,13 @@ fn Search.queue(edit self, at: Size) {
 // Draws rules by weight until one fits, and returns false if none does.
 fn Search.divide(edit self, at: Size) -> Bool {
   host = @timeline.chords[at].node
-  rules = @rules
-  var untried = rules.map(rule => Rewrite { rule, host })
+  var untried = rewrites_of(@rules, host, @timeline.chords.get(at + 1)?.node)
   while @rng.weighted(untried.map(rewrite => F64(rewrite.rule.weight))) is some(drawn) {
     rewrite = untried.swap_remove(drawn)
     children = rewrite.children(@tree, @timeline.outline.scale, @options.grid) else continue
     if 1 <= children.size - 1 <= @room() and @graft(at, children) {
-      for changed in at..at + children.size { @queue(changed) }
+      // The previous chord gets another turn, since it has a new chord to prepare.
+      for changed in max(at - 1, 0)..at + children.size { @queue(changed) }
       return true
     }
   }

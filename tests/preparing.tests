@@ -1,0 +1,48 @@
+import elaborate { Clash, Melody, Note, Outline, Part, Rule }
+import ../qualities
+import ./helpers { anchor, busyness, in_c, outcomes }
+
+const fifth_above: Rule = Rule {
+  name: "fifth above",
+  action: :precede,
+  parts: [Part { root: :steps(4), tones: :triad }],
+}
+
+test "preparations are prepared in their turn" {
+  outline = in_c([anchor("C", 8, marks: [7])])
+  expect outcomes(outline, [fifth_above], busyness(2)) == ["G:4 C:4"]
+  expect outcomes(outline, [fifth_above], busyness(3)).has("Dm:2 G:2 C:4")
+}
+
+test "an anchor that's marked on its first beat is prepared in the previous chord's time" {
+  outline = in_c([anchor("F", 4), anchor("C", 4)])
+  expect outcomes(outline, [fifth_above], busyness(3)) == ["F:2 G:2 C:4"]
+  expect outcomes(outline, [Rule { ..fifth_above, kept_share: 3 }], busyness(3)) == ["F:3 G:1 C:4"]
+}
+
+test "a preparation may have several chords, in a borrowed key" {
+  two_five = Rule {
+    name: "two-five",
+    action: :precede,
+    parts: [
+      Part { root: :steps(1), tones: :seventh, key: :of_target },
+      Part { root: :steps(4), tones: :quality(qualities.dominant7), key: :of_target },
+    ],
+    kept_share: 2,
+  }
+
+  expect outcomes(in_c([anchor("C", 8), anchor("Am", 4)]), [two_five], busyness(4))
+    == ["C:4 Bm7b5:2 E7:2 Am:4"]
+}
+
+test "a preparation that clashes with an accented note is rejected" {
+  is_accented = each(true, false)
+  melody = Melody {
+    notes: [Note { pitch: 72, start: 0, length: 3, is_accented }],
+    clashes: [:above_any_tone(1)],
+  }
+
+  outline = Outline { ..in_c([anchor("F", 4), anchor("C", 4)]), melody }
+  expect outcomes(outline, [fifth_above], busyness(3))
+    == [if is_accented { "F:4 C:4" } else { "F:2 G:2 C:4" }]
+}
