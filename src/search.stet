@@ -1,6 +1,7 @@
 // Chooses which chord to elaborate next, and by which rule. The timeline has the last word.
 
 import random
+import ./chord { Chord }
 import ./outline { Outline, OutlineError }
 import ./part { Harmony }
 import ./progression { Progression }
@@ -22,9 +23,12 @@ pub data Options {
 }
 
 // A chord that's waiting to be divided.
-type Turn { node: NodeId, length: Int, tie_break: u64 }
+type Turn { node: NodeId, may_repeat: Bool, length: Int, tie_break: u64 }
 
-fn goes_first(a: Turn, b: Turn) -> Bool { (a.length, a.tie_break) > (b.length, b.tie_break) }
+// The same chord twice in a row is no change of harmony, so that's a last resort.
+fn goes_first(a: Turn, b: Turn) -> Bool {
+  (not a.may_repeat, a.length, a.tie_break) > (not b.may_repeat, b.length, b.tie_break)
+}
 
 type Search {
   rules: [Rule],
@@ -64,7 +68,7 @@ fn Search.plant_anchors(edit self) {
 fn Search.divide_until_busy(edit self) {
   while @room() > 0 {
     turn = @turns.pop(goes_first) else return
-    if @tree.nodes[turn.node].children.is_empty() { _ = @divide(@position_of(turn.node)) }
+    if @tree.nodes[turn.node].children.is_empty() { @divide(turn) }
   }
 }
 
@@ -81,24 +85,45 @@ fn Search.queue(edit self, at: Size) {
 
   // A chord may be queued more than once, and that mustn't improve its place.
   tie_break = random.stream(@options.seed, timed.node + 1).next()
-  @turns.push(Turn { node: timed.node, length: timed.span.length(), tie_break }, goes_first)
+  for may_repeat in [false, true] {
+    turn = Turn { node: timed.node, may_repeat, length: timed.span.length(), tie_break }
+    @turns.push(turn, goes_first)
+  }
 }
 
-// Draws rules by weight until one fits, and returns false if none does.
-fn Search.divide(edit self, at: Size) -> Bool {
-  host = @timeline.chords[at].node
-  var untried = rewrites_of(@rules, host, @timeline.chords.get(at + 1)?.node)
+// Draws rules by weight until one fits, if any does.
+fn Search.divide(edit self, turn: Turn) {
+  at = @position_of(turn.node)
+  var untried = rewrites_of(@rules, turn.node, @timeline.chords.get(at + 1)?.node)
   while @rng.weighted(untried.map(rewrite => F64(rewrite.rule.weight))) is some(drawn) {
     rewrite = untried.swap_remove(drawn)
     children = rewrite.children(@tree, @timeline.outline.scale, @options.grid) else continue
+    if not turn.may_repeat and @adds_repeat(at, children) { continue }
     if 1 <= children.size - 1 <= @room() and @graft(at, children) {
-      // The previous chord gets another turn, since it has a new chord to prepare.
-      for changed in max(at - 1, 0)..at + children.size { @queue(changed) }
-      return true
+      // The chords on either side get another turn too, since what fits depends on a neighbor.
+      for near in max(at - 1, 0)..min(at + children.size + 1, @timeline.chords.size) {
+        @queue(near)
+      }
+
+      return
     }
   }
+}
 
-  false
+fn Search.adds_repeat(self, at: Size, children: [Node]) -> Bool {
+  before = @timeline.chords[..at].last_items(1).map(timed => timed.chord)
+  after = @timeline.chords[at + 1..].first_items(1).map(timed => timed.chord)
+  count_repeats(before + children.map(child => child.harmony.chord) + after)
+    > count_repeats(before + [@timeline.chords[at].chord] + after)
+}
+
+fn count_repeats(chords: [Chord]) -> Int {
+  var repeats = 0
+  for at in 1..chords.size {
+    if chords[at - 1] == chords[at] { repeats += 1 }
+  }
+
+  repeats
 }
 
 // Puts the children in place of the chord at this position, if the timeline allows it.

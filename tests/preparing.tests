@@ -11,7 +11,13 @@ const fifth_above: Rule = Rule {
 test "preparations are prepared in their turn" {
   outline = in_c([anchor("C", 8, marks: [7])])
   expect outcomes(outline, [fifth_above], busyness(2)) == ["G:4 C:4"]
-  expect outcomes(outline, [fifth_above], busyness(3)).has("Dm:2 G:2 C:4")
+  expect outcomes(outline, [fifth_above], busyness(3)) == ["Dm:2 G:2 C:4"]
+  expect outcomes(outline, [fifth_above], busyness(4)) == ["Am:1 Dm:1 G:2 C:4"]
+}
+
+test "a chord is repeated if nothing else reaches the busyness" {
+  expect outcomes(in_c([anchor("C", 4, marks: [3])]), [fifth_above], busyness(4))
+    == ["Dm:1 G:1 G:1 C:1"]
 }
 
 test "an anchor that's marked on its first beat is prepared in the previous chord's time" {
