@@ -48,6 +48,7 @@ pub type Tones = part.Tones
 pub type Borrowing = part.Borrowing
 pub type Share = part.Share
 pub type Options = search.Options
+pub type Percent = search.Percent
 
 // The result
 pub type Progression = progression.Progression

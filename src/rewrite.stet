@@ -26,9 +26,11 @@ pub fn rewrites_of(rules: [Rule], host: NodeId, next: NodeId?) -> List<Rewrite> 
 // A chord that has a share of the time, but no span yet.
 type Piece { harmony: Harmony, share: Share, role: Role, source: NodeId }
 
-// Returns none if the rule doesn't apply, or the grid has no room for its chords.
+// Returns none if the rule doesn't apply or changes nothing, or if the grid has no room for its
+// chords.
 pub fn Rewrite.children(self, tree: Tree, home: Scale, grid: Length) -> List<Node>? {
   pieces = try @pieces(tree, home)
+  if pieces is [only] and only.harmony.chord == tree.nodes[@host].harmony.chord { return none }
   spans = try rhythm.divide(tree.nodes[@host].span, pieces.map(piece => piece.share), grid)
 
   var children = List<Node>()

@@ -8,7 +8,7 @@ pub type Action =
   // The parts come just before the target. They take the start of its time, or the end of the
   // previous chord's.
   | precede
-  // The parts take all of the target's time.
+  // The parts take all of the target's time. With just one part, this is a substitution.
   | replace
 
 pub data Rule {
@@ -25,6 +25,14 @@ pub data Rule {
   // How often it's chosen, relative to the other rules that fit. 0 turns it off.
   weight: u32 = 1,
 } where parts.size > 0
+
+// How many more chords a progression has after this rule. For a substitution, that's 0.
+internal fn Rule.chords_added(self) -> Int {
+  match @action {
+    :precede => @parts.size
+    :replace => @parts.size - 1
+  }
+}
 
 // Returns a chord for each part, or none if the rule doesn't apply to this target.
 internal fn Rule.build(self, target: Harmony, home: Scale) -> List<Harmony>? {

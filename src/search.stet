@@ -5,11 +5,13 @@ import ./chord { Chord }
 import ./outline { Outline, OutlineError }
 import ./part { Harmony }
 import ./progression { Progression }
-import ./rewrite { rewrites_of }
+import ./rewrite { Rewrite, rewrites_of }
 import ./rule { Rule }
 import ./span { Length }
 import ./timeline { TimedChord, Timeline, respects, tiles }
 import ./tree { Node, NodeId, Tree }
+
+pub type Percent = Int where 0 <= it <= 100
 
 pub data Options {
   // How many chords the progression should have, counting the anchors.
@@ -18,6 +20,9 @@ pub data Options {
   min_length: Length,
   // A chord is only divided at a multiple of this many ticks, such as a beat.
   grid: Length = 1,
+  // The chance that substitutions are tried on each anchor, and on each chord that a division
+  // makes.
+  substitution_percent: Percent = 25,
   // The same inputs and seed give the same progression.
   seed: Int = 0,
 }
@@ -61,8 +66,9 @@ fn Search.plant_anchors(edit self) {
   for at in 0..@timeline.chords.size {
     timed = @timeline.chords[at]
     @tree.add_anchor(timed.span, Harmony { chord: timed.chord, key: @timeline.outline.scale })
-    @queue(at)
   }
+
+  @settle(0, @timeline.chords.size)
 }
 
 fn Search.divide_until_busy(edit self) {
@@ -91,23 +97,41 @@ fn Search.queue(edit self, at: Size) {
   }
 }
 
-// Draws rules by weight until one fits, if any does.
 fn Search.divide(edit self, turn: Turn) {
   at = @position_of(turn.node)
-  var untried = rewrites_of(@rules, turn.node, @timeline.chords.get(at + 1)?.node)
+  room = @room()
+  var rewrites = rewrites_of(@rules, turn.node, @timeline.chords.get(at + 1)?.node)
+  rewrites.retain(rewrite => 1 <= rewrite.rule.chords_added() <= room)
+  if @apply_one(at, rewrites, turn.may_repeat) is some(made) { @settle(at, at + made) }
+}
+
+// A substitution adds no chord, so busyness can't say when to stop. Each chord gets one chance.
+fn Search.offer_substitution(edit self, at: Size) {
+  if @rng.below(100) >= @options.substitution_percent { return }
+
+  var rewrites = rewrites_of(@rules, @timeline.chords[at].node, next: none)
+  rewrites.retain(rewrite => rewrite.rule.chords_added() == 0)
+  _ = @apply_one(at, rewrites, may_repeat: false)
+}
+
+// Finishes the new chords at the positions `first..end`, and queues them to be divided.
+fn Search.settle(edit self, first: Size, end: Size) {
+  for at in first..end { @offer_substitution(at) }
+
+  // The chords on either side get another turn too, since what fits depends on a neighbor.
+  for at in max(first - 1, 0)..min(end + 1, @timeline.chords.size) { @queue(at) }
+}
+
+// Draws rewrites by weight until one fits, and returns how many chords it made.
+fn Search.apply_one(edit self, at: Size, take untried: List<Rewrite>, may_repeat: Bool) -> Size? {
   while @rng.weighted(untried.map(rewrite => F64(rewrite.rule.weight))) is some(drawn) {
     rewrite = untried.swap_remove(drawn)
     children = rewrite.children(@tree, @timeline.outline.scale, @options.grid) else continue
-    if not turn.may_repeat and @adds_repeat(at, children) { continue }
-    if 1 <= children.size - 1 <= @room() and @graft(at, children) {
-      // The chords on either side get another turn too, since what fits depends on a neighbor.
-      for near in max(at - 1, 0)..min(at + children.size + 1, @timeline.chords.size) {
-        @queue(near)
-      }
-
-      return
-    }
+    if not may_repeat and @adds_repeat(at, children) { continue }
+    if @graft(at, children) { return children.size }
   }
+
+  none
 }
 
 fn Search.adds_repeat(self, at: Size, children: [Node]) -> Bool {

@@ -1,0 +1,71 @@
+import elaborate { Melody, Note, Options, Outline, Part, Rule }
+import ../modes
+import ../qualities
+import ./helpers { anchor, in_c, outcomes }
+
+const tritone: Rule = Rule {
+  name: "tritone",
+  action: :replace,
+  parts: [Part { root: :semitones(6) }],
+  qualities: [qualities.dominant7],
+}
+
+const from_minor: Rule = Rule {
+  name: "from minor",
+  action: :replace,
+  parts: [Part { root: :steps(0), tones: :triad, key: :parallel(modes.minor) }],
+}
+
+fn always_substitute(busyness: Size) -> Options {
+  Options { busyness, min_length: 1, substitution_percent: 100 }
+}
+
+test "only an anchor with no mark is substituted, and only once" {
+  outline = in_c([anchor("D7", 4), anchor("G7", 4, marks: [])])
+  expect outcomes(outline, [tritone], always_substitute(9)) == ["D7:4 Db7:4"]
+}
+
+test "substitutions are as common as the options say" {
+  (substitution_percent, fewest, most) = each((0, 0, 0), (25, 200, 300), (100, 1000, 1000))
+  outline = in_c([anchor("G7", 4, marks: [])])
+  var substituted = 0
+  for seed in 0..1000 {
+    options = Options { busyness: 1, min_length: 1, substitution_percent, seed }
+    if "{elaborate.expand(outline, [tritone], options)}" == "Db7:4" { substituted += 1 }
+  }
+
+  expect fewest <= substituted <= most
+}
+
+test "a substitution that clashes is rejected, and another is tried" {
+  // D is a semitone above the root of D flat 7, and is a note of G minor.
+  melody = Melody {
+    notes: [Note { pitch: 74, start: 3, length: 1, is_accented: true }],
+    clashes: [:above_any_tone(1)],
+  }
+
+  outline = Outline { ..in_c([anchor("G7", 4, marks: [])]), melody }
+  expect outcomes(outline, [tritone], always_substitute(1)) == ["G7:4"]
+  expect outcomes(outline, [tritone, from_minor], always_substitute(1)) == ["Gm:4"]
+}
+
+test "a borrowed chord is elaborated in the key that it came from" {
+  fall = Rule {
+    name: "fall",
+    action: :replace,
+    parts: [Part {}, Part { root: :steps(-2), tones: :triad }],
+  }
+
+  expect outcomes(in_c([anchor("F", 4, marks: [])]), [from_minor, fall], always_substitute(2))
+    == ["Fm:2 Ddim:2"]
+}
+
+test "the unmarked part of an anchor can be substituted" {
+  twice = Rule { name: "twice", action: :replace, parts: [Part {}, Part {}] }
+  expect outcomes(in_c([anchor("F", 4)]), [twice, from_minor], always_substitute(2)) == ["F:2 Fm:2"]
+}
+
+test "a substitution that changes nothing isn't recorded" {
+  outline = in_c([anchor("Fm", 4, marks: [])])
+  expect elaborate.expand(outline, [from_minor], always_substitute(1)).tree.nodes.size == 1
+}
