@@ -2,6 +2,7 @@
 
 import random
 import ./chord { Chord }
+import ./duty { Duty }
 import ./outline { Outline, OutlineError }
 import ./part { Harmony }
 import ./progression { Progression }
@@ -41,6 +42,8 @@ type Search {
   timeline: Timeline,
   rng: random.Rng,
   tree: Tree = Tree.new(),
+  // There's one for each node of the tree.
+  duties: List<Duty> = [],
   turns: Heap<Turn> = Heap(),
 }
 
@@ -66,6 +69,7 @@ fn Search.plant_anchors(edit self) {
   for at in 0..@timeline.chords.size {
     timed = @timeline.chords[at]
     @tree.add_anchor(timed.span, Harmony { chord: timed.chord, key: @timeline.outline.scale })
+    @duties.push(Duty {})
   }
 
   @settle(0, @timeline.chords.size)
@@ -128,7 +132,12 @@ fn Search.apply_one(edit self, at: Size, take untried: List<Rewrite>, may_repeat
     rewrite = untried.swap_remove(drawn)
     children = rewrite.children(@tree, @timeline.outline.scale, @options.grid) else continue
     if not may_repeat and @adds_repeat(at, children) { continue }
-    if @graft(at, children) { return children.size }
+    if not @duties[rewrite.host].allows(rewrite.rule.action, children) { continue }
+    if not @graft(at, children) { continue }
+
+    if rewrite.rule.action == :precede { @duties[rewrite.target].is_awaited = true }
+    @duties.append(@duties[rewrite.host].handed_to(children))
+    return children.size
   }
 
   none

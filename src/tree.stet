@@ -27,6 +27,8 @@ pub data Node {
   children: List<NodeId> = [],
 }
 
+pub fn Node.is_continuation(self) -> Bool { @cause?.role == :continues }
+
 // A node's id is its index, and nodes are in the order that they were made.
 pub type Tree { pub readonly nodes: List<Node> = [] }
   // No explanation goes round in a circle.
@@ -58,7 +60,7 @@ pub fn Tree.chain(self, id: NodeId) -> List<Node> {
   while @nodes[at].cause is some(cause) {
     decreases at
 
-    if cause.role != :continues { chain.push(@nodes[at]) }
+    if not @nodes[at].is_continuation() { chain.push(@nodes[at]) }
     at = cause.source
   }
 

@@ -1,4 +1,4 @@
-import elaborate { Clash, Melody, Note, Outline, Part, Rule }
+import elaborate { Melody, Note, Options, Outline, Part, Rule }
 import ../qualities
 import ./helpers { anchor, busyness, in_c, outcomes }
 
@@ -51,4 +51,34 @@ test "a preparation that clashes with an accented note is rejected" {
   outline = Outline { ..in_c([anchor("F", 4), anchor("C", 4)]), melody }
   expect outcomes(outline, [fifth_above], busyness(3))
     == [if is_accented { "F:4 C:4" } else { "F:2 G:2 C:4" }]
+}
+
+const third_below: Part = Part { root: :steps(-2), tones: :triad }
+
+test "a preparation may be decorated or substituted, but doesn't wander off" {
+  outline = in_c([anchor("F", 8), anchor("C", 4)])
+  to_tonic = Rule { ..fifth_above, degrees: [1] }
+  options = Options { ..busyness(4), substitution_percent: 100 }
+  leave = Rule { name: "leave", action: :replace, parts: [Part {}, third_below], degrees: [5] }
+  enter = Rule { ..leave, parts: [third_below, Part {}] }
+  stand_in = Rule { ..leave, parts: [third_below] }
+
+  expect outcomes(outline, [to_tonic, enter], options) == ["F:4 Em:2 G:2 C:4"]
+  expect outcomes(outline, [to_tonic, leave], options) == ["F:4 G:2 G:2 C:4"]
+  expect outcomes(outline, [to_tonic, stand_in], Options { ..options, busyness: 3 })
+    == ["F:4 Em:4 C:4"]
+}
+
+test "a chord that has been prepared isn't substituted" {
+  stand_in = Rule { name: "stand in", action: :replace, parts: [third_below], degrees: [1] }
+  options = Options { ..busyness(2), substitution_percent: 50 }
+  expect outcomes(in_c([anchor("C", 4, marks: [])]), [fifth_above, stand_in], options)
+    == ["Em:2 Am:2", "G:2 C:2"]
+}
+
+test "a chord that has been prepared isn't put off by an unrelated one" {
+  delay = Rule { name: "delay", action: :replace, parts: [third_below, Part {}], degrees: [1] }
+  to_tonic = Rule { ..fifth_above, degrees: [1] }
+  expect outcomes(in_c([anchor("C", 4, marks: [])]), [to_tonic, delay], busyness(3))
+    == ["Am:1 G:1 C:2", "Am:2 G:1 C:1", "G:1 G:1 C:2", "G:2 G:1 C:1"]
 }

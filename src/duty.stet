@@ -1,0 +1,28 @@
+// Keeps a progression leading somewhere, by stopping later rules from undoing a preparation.
+
+import ./rule { Action }
+import ./tree { Node }
+
+// What a chord owes to its neighbors.
+pub data Duty {
+  // It's a preparation, or stands in for one.
+  leads: Bool = false,
+  // A preparation leads to it.
+  is_awaited: Bool = false,
+}
+
+// More preparations may come between a preparation and its chord, and a preparation may be
+// substituted. But it mustn't wander off at its end, and the chord that it leads to has to arrive.
+pub fn Duty.allows(self, action: Action, children: [Node]) -> Bool {
+  if action == :precede { return true }
+  if @is_awaited and not children[0].is_continuation() { return false }
+  not @leads or children.size == 1 or children[children.size - 1].is_continuation()
+}
+
+// Returns the duty of each child of a chord that has this one.
+pub fn Duty.handed_to(self, children: [Node]) -> List<Duty> {
+  children.map(child => {
+    if children.size == 1 or child.is_continuation() { return self }
+    Duty { leads: child.cause?.role == :prepares }
+  })
+}
