@@ -1,8 +1,8 @@
-// What an expansion returns.
+// What an expansion returns, and how it reads as text.
 
 import ./scale { Scale }
 import ./timeline { TimedChord }
-import ./tree { Tree }
+import ./tree { Node, NodeId, Tree }
 
 pub data Progression {
   scale: Scale,
@@ -19,3 +19,45 @@ pub Progression is Shown {
     @chords.map(timed => "{@scale.symbol_of(timed.chord)}:{timed.span.length()}").join(" ")
   }
 }
+
+// Returns the anchor behind one of this progression's chords, and then each chord that a rule made
+// from the one before it. The last is the chord itself.
+pub fn Progression.chain(self, timed: TimedChord) -> List<Node> { @tree.chain(timed.node) }
+
+// Writes the chain as a line, such as "C (anchor) > G7 (dominant) > Db7 (tritone substitute)".
+pub fn Progression.explain(self, timed: TimedChord) -> Text {
+  @chain(timed).map(node => @label(node)).join(" > ")
+}
+
+// Writes a line for each node, indented below the node whose time it shares.
+pub fn Progression.tree_text(self) -> Text {
+  var pending = List<(NodeId, Int)>(), lines = List<Text>()
+  for id, node in reverse @tree.nodes {
+    if node.cause is none { pending.push((id, 0)) }
+  }
+
+  for _ in @tree.nodes {
+    (id, depth) = pending.pop() else panic("every node descends from an anchor")
+    node = @tree.nodes[id]
+    lines.push("{"  ".repeat(depth)}{node.span.start}..{node.span.end} {@tree_label(node)}")
+    for child in reverse node.children { pending.push((child, depth + 1)) }
+  }
+
+  lines.join("\n")
+}
+
+fn Progression.tree_label(self, node: Node) -> Text {
+  cause = node.cause else return @label(node)
+  match cause.role {
+    :continues => @symbol(node)
+    :prepares => "{@label(node)} before {@symbol(@tree.nodes[cause.source])}"
+    :replaces => @label(node)
+  }
+}
+
+fn Progression.label(self, node: Node) -> Text {
+  borrowed = if node.harmony.key == @scale { "" } else { ", in {node.harmony.key}" }
+  "{@symbol(node)} ({node.cause?.rule else "anchor"}{borrowed})"
+}
+
+fn Progression.symbol(self, node: Node) -> Text { @scale.symbol_of(node.harmony.chord) }
