@@ -42,6 +42,11 @@ pub fn Chord.parse(symbol: Str) -> Chord fails UnknownChord {
 // Says whether the chord has this pitch, in any octave.
 pub fn Chord.has(self, pitch: Int) -> Bool { @quality.has(pitch_class(pitch) - @root) }
 
+// Says whether this chord brings nothing new after the other, as G doesn't after G7.
+internal fn Chord.repeats(self, previous: Chord) -> Bool {
+  @root == previous.root and @quality.semitones().all(distance => previous.quality.has(distance))
+}
+
 pub fn Chord.pitches(self) -> Set<PitchClass> {
   Set.of(@quality.semitones().map(distance => transpose(@root, distance)))
 }

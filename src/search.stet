@@ -153,7 +153,7 @@ fn Search.adds_repeat(self, at: Size, children: [Node]) -> Bool {
 fn count_repeats(chords: [Chord]) -> Int {
   var repeats = 0
   for at in 1..chords.size {
-    if chords[at - 1] == chords[at] { repeats += 1 }
+    if chords[at].repeats(chords[at - 1]) { repeats += 1 }
   }
 
   repeats

@@ -20,6 +20,15 @@ test "a chord is repeated if nothing else reaches the busyness" {
     == ["Dm:1 G:1 G:1 C:1"]
 }
 
+test "dropping a note counts as a repeat, but adding one doesn't" {
+  step_above = Rule { ..fifth_above, parts: [Part { root: :steps(1), tones: :triad }] }
+  seventh = Rule { ..fifth_above, parts: [Part { root: :steps(4), tones: :seventh }] }
+  expect outcomes(in_c([anchor("G7", 2), anchor("C", 1)]), [fifth_above, step_above], busyness(3))
+    == ["G7:1 Dm:1 C:1"]
+  expect outcomes(in_c([anchor("G", 2), anchor("C", 1)]), [seventh, step_above], busyness(3))
+    == ["G:1 Dm:1 C:1", "G:1 G7:1 C:1"]
+}
+
 test "an anchor that's marked on its first beat is prepared in the previous chord's time" {
   outline = in_c([anchor("F", 4), anchor("C", 4)])
   expect outcomes(outline, [fifth_above], busyness(3)) == ["F:2 G:2 C:4"]
