@@ -54,13 +54,25 @@ pub fn Scale.chord_on(self, degree: Degree, notes: u8 = 3) -> Chord {
 }
 
 // Returns the chord's symbol as it's written in this key: G#m in E major, but Abm in C minor.
-pub fn Scale.symbol_of(self, chord: Chord) -> Text { chord.symbol(@spelling_of(chord.root)) }
+pub fn Scale.symbol_of(self, chord: Chord) -> Text {
+  // Of the twelve roots nearest to the key, major chords take flatter ones than minor chords do. So
+  // C major has Gb7, but F#m7.
+  lowest = @signature() - if chord.quality.has(4) { 6 } else { 3 }
+  chord.symbol(spelling_at(fifths_above_c(chord.root, lowest)))
+}
 
-// Spells a pitch by whichever of its names is nearer to the tonic on the line of fifths.
-fn Scale.spelling_of(self, pitch: PitchClass) -> Spelling {
-  // Major keys are written from D flat to F sharp, and minor keys from E flat to G sharp.
-  tonic_place = fifths_above_c(@tonic, lowest: if @mode.has(4) { -5 } else { -3 })
-  if fifths_above_c(pitch, lowest: tonic_place - 5) > 0 { :sharps } else { :flats }
+// Counts the sharps of the major or minor key on this tonic. Flats are negative.
+fn Scale.signature(self) -> Int {
+  @tonic_fifths() - if @mode.has(4) { 0 } else { 3 }
+}
+
+// Major keys are written from D flat to F sharp, and minor keys from E flat to G sharp.
+fn Scale.tonic_fifths(self) -> Int {
+  fifths_above_c(@tonic, lowest: if @mode.has(4) { -5 } else { -3 })
+}
+
+fn spelling_at(fifths: Int) -> Spelling {
+  if fifths > 0 { :sharps } else { :flats }
 }
 
 fn fifths_above_c(pitch: PitchClass, lowest: Int) -> Int {
@@ -69,7 +81,7 @@ fn fifths_above_c(pitch: PitchClass, lowest: Int) -> Int {
 
 pub Scale is Shown {
   fn text(self) -> Text {
-    tonic = pitch_name(@tonic, @spelling_of(@tonic))
+    tonic = pitch_name(@tonic, spelling_at(@tonic_fifths()))
     known = mode_names.first_where(entry => entry.1 == @mode) else return "{tonic} {@mode}"
     "{tonic} {known.0}"
   }

@@ -10,6 +10,19 @@ expect chords_of("F minor", 3) == "Fm Gdim Ab Bbm Cm Db Eb"
 expect chords_of("D harmonic minor", 3) == "Dm Edim Faug Gm A Bb C#dim"
 expect chords_of("A melodic minor", 3) == "Am Bm Caug D E F#dim G#dim"
 
+test "a chord from outside the key has its usual spelling" {
+  (key, symbol) = each(
+    ("C major", "Gb7"),
+    ("C major", "F#m7b5"),
+    ("C major", "C#dim7"),
+    ("A minor", "Eb7"),
+    ("C minor", "Abm"),
+    ("D major", "F#7"),
+  )
+
+  expect Scale.parse(key).symbol_of(Chord.parse(symbol)) == symbol
+}
+
 test "each church mode is the white keys from its own tonic" {
   name = each("D dorian", "E phrygian", "F lydian", "G mixolydian", "A minor", "B locrian")
   scale = Scale.parse(name)

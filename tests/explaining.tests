@@ -23,7 +23,7 @@ fn sample() -> Progression {
 test "each chord has its chain of rules" {
   progression = sample()
   expect progression.chords.map(timed => progression.explain(timed))
-    == ["Am (anchor)", "F (anchor) > C7 (dominant, in F major) > F#7 (tritone)", "F (anchor)"]
+    == ["Am (anchor)", "F (anchor) > C7 (dominant, in F major) > Gb7 (tritone)", "F (anchor)"]
 }
 
 test "the tree shows whose time each chord took" {
@@ -31,7 +31,7 @@ test "the tree shows whose time each chord took" {
     0..4 Am (anchor)
       0..2 Am
       2..4 C7 (dominant, in F major) before F
-        2..4 F#7 (tritone)
+        2..4 Gb7 (tritone)
     4..8 F (anchor)
     """
 }
