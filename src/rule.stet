@@ -35,7 +35,7 @@ internal fn Rule.chords_added(self) -> Int {
 }
 
 // Returns a chord for each part, or none if the rule doesn't apply to this target.
-internal fn Rule.build(self, target: Harmony, home: Scale) -> List<Harmony>? {
+pub fn Rule.build(self, target: Harmony, home: Scale) -> List<Harmony>? {
   if not @accepts(target) { return none }
 
   var built = List<Harmony>()
