@@ -1,0 +1,167 @@
+// Checks a finished progression against the rules in NOTES.md, slowly and plainly. It trusts
+// `Rule.build` and `Clash.forbids`, which have their own tests, but nothing of the search.
+
+import elaborate { Chord, NodeId, Options, Outline, Progression, Rule, Span, Tick, Tree }
+
+type Audit { outline: Outline, rules: List<Rule>, options: Options, result: Progression }
+
+// The rules need different names.
+pub fn audit(outline: Outline, rules: [Rule], options: Options) {
+  checks = Audit { outline, rules, options, result: elaborate.expand(outline, rules, options) }
+  checks.check_time()
+  checks.check_marks()
+  checks.check_tree()
+  checks.check_busyness()
+  expect elaborate.expand(outline, rules, options).tree.nodes == checks.result.tree.nodes
+}
+
+fn Audit.check_time(self) {
+  var now = 0
+  for timed in @result.chords {
+    expect timed.span.start == now and timed.span.end - now >= @options.min_length
+    now = timed.span.end
+  }
+
+  expect now == @outline.anchors.sum(anchor => anchor.length)
+}
+
+fn Audit.marks(self) -> List<(Int, Chord)> {
+  var marks = List<(Int, Chord)>(), start = 0
+  for anchor in @outline.anchors {
+    for mark in anchor.marks { marks.push((start + mark, anchor.chord)) }
+    start += anchor.length
+  }
+
+  marks
+}
+
+fn Audit.check_marks(self) {
+  for (tick, chord) in @marks() {
+    expect @result.chords.filter(timed => timed.span.has(tick)).map(timed => timed.chord) == [chord]
+  }
+}
+
+fn Audit.clashes(self, chord: Chord, span: Span) -> Bool {
+  @outline.melody.notes.any(note => {
+    overlap = min(span.end, note.start + note.length) - max(span.start, note.start)
+    note.is_accented
+      and overlap > 0
+      and @outline.melody.clashes.any(row => row.forbids(chord, note.pitch))
+  })
+}
+
+fn Audit.check_tree(self) {
+  nodes = @result.tree.nodes
+  roots = nodes.filter(node => node.cause is none)
+  expect roots.map(node => node.harmony.chord) == @outline.anchors.map(anchor => anchor.chord)
+  expect roots.size + nodes.sum(node => node.children.size) == nodes.size
+  expect nodes.count(node => node.children.is_empty()) == @result.chords.size
+  expect @result.tree_text().lines().size == nodes.size
+
+  for id, node in nodes {
+    if not node.children.is_empty() { @check_children(id) }
+  }
+
+  for timed in @result.chords {
+    expect nodes[timed.node].span == timed.span and nodes[timed.node].children.is_empty()
+    chain = @result.chain(timed)
+    expect roots.has(chain[0]) and chain[chain.size - 1].harmony.chord == timed.chord
+    for link in 1..chain.size {
+      cause = chain[link].cause else panic("only the first link is an anchor")
+      built = @rule_named(cause.rule).build(chain[link - 1].harmony, @outline.scale) else []
+      expect built.has(chain[link].harmony)
+    }
+  }
+}
+
+fn Audit.rule_named(self, name: Str) -> Rule {
+  @rules.first_where(rule => rule.name == name) else panic("a cause names one of the rules")
+}
+
+// The children fill their parent's time, and are just what their rule makes.
+fn Audit.check_children(self, id: NodeId) {
+  nodes = @result.tree.nodes
+  parent = nodes[id]
+  children = parent.children.map(child => nodes[child])
+  causes = children.filter_map(child => child.cause)
+  rule = @rule_named(causes[0].rule)
+  target = causes.first_where(cause => cause.role == :prepares)?.source else id
+
+  expect rule.weight > 0 and causes.all(cause => cause.rule == rule.name)
+  expect target == id or nodes[target].span.start == parent.span.end
+  expect @rewritten(rule, id, target) == children.map(child => (child.harmony.chord, child.span))
+  for child in children {
+    expect child.harmony.chord == parent.harmony.chord
+      or not @clashes(child.harmony.chord, child.span)
+  }
+}
+
+// What a rule would put in the host's time.
+fn Audit.rewritten(self, rule: Rule, host: NodeId, target: NodeId) -> List<(Chord, Span)>? {
+  nodes = @result.tree.nodes
+  built = try rule.build(nodes[target].harmony, @outline.scale)
+  var shares = List.filled_by(built.size, at => (built[at].chord, i128(rule.parts[at].share)))
+  if rule.action == :precede {
+    kept = (nodes[host].harmony.chord, i128(rule.kept_share))
+    if target == host { shares.push(kept) } else { shares.insert(0, kept) }
+  }
+
+  whole = nodes[host].span
+  total = shares.sum(share => share.1)
+  step = total * @options.grid
+  var pieces = List<(Chord, Span)>(), start = whole.start, ideal = total * whole.start
+  for at, (chord, share) in shares {
+    ideal += share * whole.length()
+    nearest = ideal / step + if 2 * (ideal % step) >= step { 1 } else { 0 }
+    end = if at == shares.size - 1 { whole.end } else { try Tick.of(nearest * @options.grid) }
+    pieces.push((chord, Span { start, end }))
+    start = end
+  }
+
+  pieces
+}
+
+fn Audit.check_busyness(self) {
+  chords = @result.chords
+  expect chords.size + @result.shortfall == max(@options.busyness, @outline.anchors.size)
+  for at, timed in chords {
+    for rule in @rules {
+      expect not @fits(rule, timed.node, timed.node)
+      if rule.action == :precede and chords.get(at + 1) is some(next) {
+        expect not @fits(rule, timed.node, next.node)
+      }
+    }
+  }
+}
+
+fn Audit.fits(self, rule: Rule, host: NodeId, target: NodeId) -> Bool {
+  pieces = @rewritten(rule, host, target) else return false
+  if rule.weight == 0 or not 1 <= pieces.size - 1 <= @result.shortfall { return false }
+
+  harmony = @result.tree.nodes[host].harmony
+  if rule.action == :replace {
+    built = rule.build(harmony, @outline.scale) else return false
+    if is_prepared(@result.tree, host) and built[0] != harmony { return false }
+    if is_preparation(@result.tree, host) and built[built.size - 1] != harmony { return false }
+  }
+
+  pieces.all(((chord, span)) => {
+    is_free = not @clashes(chord, span) and not @marks().any(mark => span.has(mark.0))
+    span.length() >= @options.min_length and (chord == harmony.chord or is_free)
+  })
+}
+
+fn is_prepared(tree: Tree, id: NodeId) -> Bool {
+  if tree.nodes.any(node => node.cause?.role == :prepares and node.cause?.source == id) {
+    return true
+  }
+
+  cause = tree.nodes[id].cause else return false
+  cause.role == :continues and is_prepared(tree, cause.source)
+}
+
+fn is_preparation(tree: Tree, id: NodeId) -> Bool {
+  cause = tree.nodes[id].cause else return false
+  stands_in = cause.role == :continues or tree.nodes[cause.source].children.size == 1
+  cause.role == :prepares or (stands_in and is_preparation(tree, cause.source))
+}

@@ -1,0 +1,70 @@
+import elaborate { Anchor, Clash, Degree, Length, Melody, Note, Options, Outline, Rule, Scale }
+import random
+import ../modes
+import ../presets
+import ./audit { audit }
+import ./helpers { anchor, in_c }
+
+fn draw_outline(edit rng: random.Rng) -> Outline {
+  mode = [modes.major, modes.minor, modes.dorian][rng.below(3)]
+  scale = Scale { tonic: rng.below(12), mode }
+  anchors = List.filled_by(rng.between(1, 5), _ => {
+    length = rng.between(3, 24)
+    chord = scale.chord_on(rng.between(1, 7), notes: u8(rng.between(3, 4)))
+    Anchor { chord, length, marks: List.filled_by(rng.below(3), _ => rng.below(length)) }
+  })
+
+  notes = List.filled_by(rng.below(20), _ => Note {
+    pitch: rng.between(55, 80),
+    start: rng.below(70),
+    length: rng.between(1, 6),
+    is_accented: rng.chance(0.6),
+  })
+
+  Outline { scale, anchors, melody: Melody { notes, clashes: [:above_any_tone(1)] } }
+}
+
+test "likely outlines keep every rule" {
+  seed = each(0..400)
+  var rng = random.new(seed)
+  outline = draw_outline(edit rng)
+  rules = rng.sample(presets.diatonic + presets.jazz + [presets.from_minor], rng.between(1, 12))
+  options = Options {
+    busyness: rng.below(40),
+    min_length: rng.between(1, 3),
+    grid: rng.between(1, 3),
+    substitution_percent: rng.between(0, 100),
+    seed,
+  }
+
+  audit(outline, rules, options)
+}
+
+// The busyness is small only because time and memory grow with it.
+test "any outline is refused, or keeps every rule" (
+  outline: Outline,
+  options: Options,
+  busyness: u8,
+) {
+  is_playable = outline.anchors.sum(anchor => i128(anchor.length)) <= 1 << 56
+    and outline.anchors.all(anchor => anchor.length >= options.min_length)
+    and outline.anchors.all(anchor => anchor.marks.all(mark => mark < anchor.length))
+
+  if is_playable {
+    audit(outline, presets.pop, Options { ..options, busyness })
+  } else {
+    expect elaborate.expand(outline, presets.pop, options) fails _
+  }
+}
+
+test "any rules keep every rule, even over the longest outline" (rules: List<Rule>, seed: Int) {
+  named = List.filled_by(rules.size, index => Rule { ..rules[index], name: "rule {index}" })
+  length = each(24, 1 << 55)
+  outline = in_c([anchor("Am", length, marks: []), anchor("G7", length)])
+  audit(outline, named, Options { busyness: 12, min_length: 1, seed })
+}
+
+test "an endless busyness stops when the time runs out" {
+  outline = in_c([anchor("C", 32), anchor("G", 32)])
+  audit(outline, presets.pop, Options { busyness: 1 << 56, min_length: 1 })
+}
