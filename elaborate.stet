@@ -8,6 +8,7 @@ import ./src/outline as outlines
 import ./src/part
 import ./src/pitch
 import ./src/progression
+import ./src/promises
 import ./src/rule
 import ./src/scale
 import ./src/search
@@ -62,5 +63,41 @@ pub type Role = tree.Role
 // Divides the longest chord by one of the rules, again and again, until there are
 // `options.busyness` chords or no rule fits. The result's `shortfall` says which it was.
 pub fn expand(outline: Outline, rules: [Rule], options: Options) -> Progression fails OutlineError {
-  search.run(outline, rules, options)
+  claim succeeds == outline.is_playable(options.min_length)
+  claim terminates
+
+  // The chords follow one another, and their durations add up to the outline's length.
+  claim if succeeds { timeline.tiles(result.chords, 0, outline.length()) }
+  claim if succeeds {
+    result.chords.sum(timed => timed.span.end - timed.span.start) == outline.length()
+  }
+
+  claim if succeeds {
+    every index in 0..outline.anchors.size {
+      promises.sounds_on_marks(result.chords, outline, index)
+    }
+  }
+
+  // Only an anchor's own chord, in its own time, can clash with the melody.
+  claim if succeeds {
+    every timed in result.chords { timeline.respects(timed, outline) }
+  }
+
+  claim if succeeds {
+    every timed in result.chords { timed.span.end - timed.span.start >= options.min_length }
+  }
+
+  claim if succeeds {
+    result.chords.size + result.shortfall == max(options.busyness, outline.anchors.size)
+  }
+
+  expanded = search.run(outline, rules, options)
+  proof promises.durations_add_up(expanded.chords, outline.length())
+  prove every index in 0..outline.anchors.size {
+    promises.sounds_on_marks(expanded.chords, outline, index)
+  } by {
+    promises.anchor_sounds(expanded.chords, outline, index)
+  }
+
+  expanded
 }

@@ -29,6 +29,8 @@ type Piece { harmony: Harmony, share: Share, role: Role, source: NodeId }
 // Returns none if the rule doesn't apply or changes nothing, or if the grid has no room for its
 // chords.
 pub fn Rewrite.children(self, tree: Tree, home: Scale, grid: Length) -> List<Node>? {
+  claim if result is some(nodes) { nodes.size == @rule.chords_added() + 1 }
+
   pieces = try @pieces(tree, home)
   if pieces is [only] and only.harmony.chord == tree.nodes[@host].harmony.chord { return none }
   spans = try rhythm.divide(tree.nodes[@host].span, pieces.map(piece => piece.share), grid)

@@ -36,6 +36,8 @@ internal fn Rule.chords_added(self) -> Int {
 
 // Returns a chord for each part, or none if the rule doesn't apply to this target.
 pub fn Rule.build(self, target: Harmony, home: Scale) -> List<Harmony>? {
+  claim if result is some(chords) { chords.size == @parts.size }
+
   if not @accepts(target) { return none }
 
   var built = List<Harmony>()

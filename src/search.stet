@@ -56,6 +56,10 @@ pub fn run(outline: Outline, rules: [Rule], options: Options) -> Progression fai
     }
   }
 
+  claim if succeeds {
+    result.chords.size + result.shortfall == max(options.busyness, outline.anchors.size)
+  }
+
   timeline = Timeline.new(outline, options.min_length)
   var search = Search { rules, options, timeline, rng: random.new(options.seed) }
   search.plant_anchors()
@@ -66,6 +70,8 @@ pub fn run(outline: Outline, rules: [Rule], options: Options) -> Progression fai
 }
 
 fn Search.plant_anchors(edit self) {
+  claim @room() == (old self).room()
+
   for at in 0..@timeline.chords.size {
     timed = @timeline.chords[at]
     @tree.add_anchor(timed.span, Harmony { chord: timed.chord, key: @timeline.outline.scale })
@@ -76,7 +82,11 @@ fn Search.plant_anchors(edit self) {
 }
 
 fn Search.divide_until_busy(edit self) {
+  claim min((old self).room(), 0) <= @room() <= (old self).room()
+
   while @room() > 0 {
+    decreases (@room(), @turns.size)
+
     turn = @turns.pop(goes_first) else return
     if @tree.nodes[turn.node].children.is_empty() { @divide(turn) }
   }
@@ -102,6 +112,9 @@ fn Search.queue(edit self, at: Size) {
 }
 
 fn Search.divide(edit self, turn: Turn) {
+  claim 0 <= @room() < (old self).room()
+    or (@room() == (old self).room() and @turns.size == old @turns.size)
+
   at = @position_of(turn.node)
   room = @room()
   var rewrites = rewrites_of(@rules, turn.node, @timeline.chords.get(at + 1)?.node)
@@ -111,6 +124,8 @@ fn Search.divide(edit self, turn: Turn) {
 
 // A substitution adds no chord, so busyness can't say when to stop. Each chord gets one chance.
 fn Search.offer_substitution(edit self, at: Size) {
+  claim @room() == (old self).room()
+
   if @rng.below(100) >= @options.substitution_percent { return }
 
   var rewrites = rewrites_of(@rules, @timeline.chords[at].node, next: none)
@@ -120,6 +135,8 @@ fn Search.offer_substitution(edit self, at: Size) {
 
 // Finishes the new chords at the positions `first..end`, and queues them to be divided.
 fn Search.settle(edit self, first: Size, end: Size) {
+  claim @room() == (old self).room()
+
   for at in first..end { @offer_substitution(at) }
 
   // The chords on either side get another turn too, since what fits depends on a neighbor.
@@ -128,7 +145,17 @@ fn Search.settle(edit self, first: Size, end: Size) {
 
 // Draws rewrites by weight until one fits, and returns how many chords it made.
 fn Search.apply_one(edit self, at: Size, take untried: List<Rewrite>, may_repeat: Bool) -> Size? {
+  claim @room() == (old self).room() - ((result else 1) - 1)
+  claim if result is some(made) {
+    any rewrite in old untried { made == rewrite.rule.chords_added() + 1 }
+  }
+
   while @rng.weighted(untried.map(rewrite => F64(rewrite.rule.weight))) is some(drawn) {
+    decreases untried.size
+    invariant every left in untried {
+      any given in old untried { left.rule.chords_added() == given.rule.chords_added() }
+    }
+
     rewrite = untried.swap_remove(drawn)
     children = rewrite.children(@tree, @timeline.outline.scale, @options.grid) else continue
     if not may_repeat and @adds_repeat(at, children) { continue }

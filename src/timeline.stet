@@ -77,6 +77,13 @@ pub fn Timeline.replace(edit self, at: Size, pieces: [TimedChord]) -> Bool {
   claim @chords
     == if result { (old @chords)[..at] + pieces + (old @chords)[at + 1..] } else { old @chords }
 
+  // Not even an anchor's chord is brought back where it would clash.
+  claim if result {
+    every piece in pieces {
+      piece.chord == (old @chords)[at].chord or @outline.melody.suits(piece.chord, piece.span)
+    }
+  }
+
   replaced = @chords[at]
   if not fills(pieces, replaced.span) { return false }
   if not pieces.all(piece => @allows(piece, replaced)) { return false }
