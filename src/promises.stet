@@ -49,12 +49,7 @@ proof fn mark_sounds(chords: [TimedChord], outline: Outline, index: Int, mark: S
   }
 
   tick = outline.start_of(index) + mark
-  anchors_are_apart(outline, index, outline.anchors.size)
   tick_is_covered(chords, outline.length(), tick)
-  if chords.first_where(timed => timed.span.start <= tick < timed.span.end) is some(covering) {
-    anchors_are_apart(outline, index, covering.anchor)
-    anchors_are_apart(outline, covering.anchor, index)
-  }
 }
 
 proof fn tick_is_covered(chords: [TimedChord], end: Int, tick: Int) {
@@ -63,12 +58,5 @@ proof fn tick_is_covered(chords: [TimedChord], end: Int, tick: Int) {
 
   if chords.last() is some(last) and tick < last.span.start {
     tick_is_covered(chords[..chords.size - 1], last.span.start, tick)
-  }
-}
-
-proof fn anchors_are_apart(outline: Outline, first: Int, second: Int) {
-  require 0 <= first, second <= outline.anchors.size
-  claim if first < second {
-    outline.start_of(first) + outline.anchors[first].length <= outline.start_of(second)
   }
 }

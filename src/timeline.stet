@@ -96,9 +96,7 @@ fn fills(pieces: [TimedChord], span: Span) -> Bool {
   claim result == tiles(pieces, span.start, span.end)
 
   var reached = span.start
-  for at, piece in pieces {
-    invariant tiles(pieces[..at], span.start, reached)
-
+  for piece in pieces {
     if piece.span.start != reached { return false }
     reached = piece.span.end
   }
