@@ -114,6 +114,10 @@ pub const from_minor: Rule = Rule {
   degrees: [4, 6],
 }
 
+// C becomes C C, which is a last resort, like any repeat. Under a busy melody, every long
+// replacement may clash, and this makes shorter chords for the other rules to work on.
+pub const repeat: Rule = Rule { name: "repeat", action: :replace, parts: [Part {}, Part {}] }
+
 // These only bring in triads of the outline's scale.
 pub const diatonic: List<Rule> = [
   fifth_above,
@@ -122,8 +126,16 @@ pub const diatonic: List<Rule> = [
   falling_third,
   neighbor,
   third_below,
+  repeat,
 ]
 
 pub const pop: List<Rule> = diatonic + [dominant, from_minor]
 
-pub const jazz: List<Rule> = [dominant, two_five, related_two, rising_fourth, tritone_substitute]
+pub const jazz: List<Rule> = [
+  dominant,
+  two_five,
+  related_two,
+  rising_fourth,
+  tritone_substitute,
+  repeat,
+]

@@ -1,4 +1,4 @@
-import ./elaborate { Chord, Harmony, Options, Scale }
+import ./elaborate { Chord, Harmony, Melody, Note, Options, Outline, Scale }
 import ./tests/helpers { anchor, in_c }
 
 test "each rule builds the chords that its comment gives" {
@@ -42,4 +42,19 @@ test "the diatonic rules stay in the scale" {
   for timed in elaborate.expand(outline, diatonic, options).chords {
     expect timed.chord.pitches().all(pitch => [0, 2, 4, 5, 7, 9, 11].has(pitch))
   }
+}
+
+test "a long anchor is elaborated even if every long replacement clashes" {
+  notes =
+    List.filled_by(64, start => Note { pitch: 7 * start, start, length: 1, is_accented: true })
+  outline = Outline {
+    ..in_c([anchor("C", 64)]),
+    melody: Melody { notes, clashes: [:above_any_tone(1)] },
+  }
+
+  options = Options { busyness: 32, min_length: 1 }
+  progression = elaborate.expand(outline, each(diatonic, pop, jazz), options)
+
+  expect progression.shortfall == 0
+  expect progression.chords.any(timed => timed.chord != Chord.parse("C"))
 }
