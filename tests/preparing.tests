@@ -91,3 +91,10 @@ test "a chord that has been prepared isn't put off by an unrelated one" {
   expect outcomes(in_c([anchor("C", 4, marks: [])]), [to_tonic, delay], busyness(3))
     == ["Am:1 G:1 C:2", "Am:2 G:1 C:1", "G:1 G:1 C:2", "G:2 G:1 C:1"]
 }
+
+test "a chord that no rule fitted gets another turn when the next chord changes" {
+  delay = Rule { name: "delay", action: :replace, parts: [third_below, Part {}], degrees: [1] }
+  to_sixth = Rule { ..fifth_above, degrees: [6] }
+  outline = in_c([anchor("F", 8), anchor("C", 4, marks: [3])])
+  expect outcomes(outline, [delay, to_sixth], busyness(4)) == ["F:4 Em:4 Am:2 C:2"]
+}
