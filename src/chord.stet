@@ -39,8 +39,15 @@ pub fn Chord.parse(symbol: Str) -> Chord fails UnknownChord {
   Chord { root, quality: known.1 }
 }
 
+// The pitch is one of the chord's notes, in some octave.
+pub spec fn Chord.includes(self, pitch: Int) -> Bool { @quality.includes(pitch - @root) }
+
 // Says whether the chord has this pitch, in any octave.
-pub fn Chord.has(self, pitch: Int) -> Bool { @quality.has(pitch_class(pitch) - @root) }
+pub fn Chord.has(self, pitch: Int) -> Bool {
+  claim result == @includes(pitch)
+
+  @quality.has(pitch_class(pitch) - @root)
+}
 
 // Says whether this chord brings nothing new after the other, as G doesn't after G7.
 internal fn Chord.repeats(self, previous: Chord) -> Bool {

@@ -1,7 +1,7 @@
 // The melody, and the user's table of what clashes with it.
 
 import ./chord { Chord }
-import ./pitch { Intervals, pitch_class, transpose }
+import ./pitch { Intervals, is_same_note, pitch_class, transpose }
 import ./span { Length, Span, Tick }
 
 // The pitch is a MIDI note number, though its octave doesn't matter.
@@ -16,13 +16,32 @@ pub type Clash =
   // The note isn't one of the chord's.
   | outside_chord
 
+// What a row means. This calls none of the code that `forbids` does, so that a slip there can't
+// change the promise too.
+pub spec fn Clash.describes(self, chord: Chord, pitch: Int) -> Bool {
+  match self {
+    :above_any_tone(distance) => chord.includes(pitch - distance)
+    :above_root(quality, distance) =>
+      chord.quality == quality and is_same_note(pitch, chord.root + distance)
+    :outside_chord => not chord.includes(pitch)
+  }
+}
+
 pub fn Clash.forbids(self, chord: Chord, pitch: Int) -> Bool {
+  claim result == @describes(chord, pitch)
+
   match self {
     :above_any_tone(distance) => chord.has(pitch_class(pitch) - pitch_class(distance))
     :above_root(quality, distance) =>
       chord.quality == quality and transpose(chord.root, distance) == pitch_class(pitch)
     :outside_chord => not chord.has(pitch)
   }
+}
+
+// Singing the tune higher or lower by octaves never hides a clash, or makes one.
+pub proof fn octave_is_ignored(row: Clash, chord: Chord, pitch: Int, other: Int) {
+  require is_same_note(pitch, other)
+  claim row.forbids(chord, pitch) == row.forbids(chord, other)
 }
 
 // The table comes with the notes, so that nobody gives a melody and finds that it has no effect.
@@ -33,7 +52,7 @@ pub data Melody { notes: List<Note>, clashes: List<Clash> }
 pub spec fn Melody.suits(self, chord: Chord, span: Span) -> Bool {
   every note in @notes {
     if note.is_accented and note.start < span.end and span.start < note.start + note.length {
-      every row in @clashes { not row.forbids(chord, note.pitch) }
+      every row in @clashes { not row.describes(chord, note.pitch) }
     }
   }
 }

@@ -1,18 +1,26 @@
 import ../qualities
 import ./pitch { pitch_name }
 
-fn forbidden_notes(clash: Clash, symbol: Str) -> Text {
+// Names the forbidden notes of the octave that starts on this C.
+fn forbidden_notes(clash: Clash, symbol: Str, c: Int) -> Text {
   chord = Chord.parse(symbol)
-  forbidden = List.filled_by(12, step => 60 + step).filter(pitch => clash.forbids(chord, pitch))
-  forbidden.map(pitch => pitch_name(pitch_class(pitch), :flats)).join(" ")
+  forbidden = List.filled_by(12, step => c + step).filter(pitch => clash.forbids(chord, pitch))
+  forbidden.map(pitch => pitch_name(pitch - c, :flats)).join(" ")
 }
 
-expect forbidden_notes(:above_any_tone(1), "G7") == "C Eb Gb Ab"
-expect forbidden_notes(:above_any_tone(13), "C") == "Db F Ab"
-expect forbidden_notes(:above_any_tone(-1), "C") == "Eb Gb B"
-expect forbidden_notes(:above_root(qualities.dominant7, 5), "G7") == "C"
-expect forbidden_notes(:above_root(qualities.dominant7, 5), "Gm7") == ""
-expect forbidden_notes(:outside_chord, "G7") == "C Db Eb E Gb Ab A Bb"
+test "a row forbids the same notes in every octave" {
+  c = 12 * each(-2..12)
+  expect forbidden_notes(:above_any_tone(1), "G7", c) == "C Eb Gb Ab"
+  expect forbidden_notes(:above_any_tone(13), "C", c) == "Db F Ab"
+  expect forbidden_notes(:above_any_tone(-1), "C", c) == "Eb Gb B"
+  expect forbidden_notes(:above_root(qualities.dominant7, 5), "G7", c) == "C"
+  expect forbidden_notes(:above_root(qualities.dominant7, -13), "G7", c) == "Gb"
+  expect forbidden_notes(:above_root(qualities.dominant7, 5), "Gm7", c) == ""
+  expect forbidden_notes(:outside_chord, "G7", c) == "C Db Eb E Gb Ab A Bb"
+}
+
+// The table is taken literally, even where it forbids one of the chord's own notes.
+expect forbidden_notes(:above_any_tone(1), "Cmaj7", 60) == "C Db F Ab"
 
 test "a note counts only if it's accented, and for as long as it sounds" {
   note = Note { pitch: 65, start: each(0..9), length: each(1..9), is_accented: each(true, false) }

@@ -3,6 +3,9 @@
 // 0 is C, 1 is C sharp or D flat, and 11 is B.
 pub type PitchClass = Int where 0 <= it < 12
 
+// The two pitches, or distances, are a whole number of octaves apart.
+pub spec fn is_same_note(a: Int, b: Int) -> Bool { (a - b) % 12 == 0 }
+
 // Drops the octave from a MIDI note number, or from a distance in semitones.
 pub fn pitch_class(semitones: Int) -> PitchClass { semitones.floor_mod(12) }
 
@@ -16,8 +19,16 @@ pub type Intervals { members: [Bool; 12] } where members[0]
 
 pub Intervals is Equal
 
+// The distance is one of these, in some octave.
+pub spec fn Intervals.includes(self, distance: Int) -> Bool { @members[distance.floor_mod(12)] }
+
 // Order, repeats and octaves don't matter, so a ninth may be written as 14 or as 2.
 pub fn Intervals.of(semitones: [Int]) -> Intervals {
+  claim every distance in 0..12 {
+    result.includes(distance)
+      == (distance == 0 or any given in semitones { is_same_note(given, distance) })
+  }
+
   var members = [false; 12]
   for distance in semitones { members[pitch_class(distance)] = true }
   members[0] = true

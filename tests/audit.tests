@@ -1,7 +1,7 @@
 // Checks a finished progression against the rules in NOTES.md, slowly and plainly. It trusts
-// `Rule.build` and `Clash.forbids`, which have their own tests, but nothing of the search.
+// `Rule.build`, which has its own tests, but nothing of the search.
 
-import elaborate { Chord, NodeId, Options, Outline, Progression, Rule, Span, Tick, Tree }
+import elaborate { Chord, Clash, NodeId, Options, Outline, Progression, Rule, Span, Tick, Tree }
 
 type Audit { outline: Outline, rules: List<Rule>, options: Options, result: Progression }
 
@@ -46,9 +46,21 @@ fn Audit.clashes(self, chord: Chord, span: Span) -> Bool {
     overlap = min(span.end, note.start + note.length) - max(span.start, note.start)
     note.is_accented
       and overlap > 0
-      and @outline.melody.clashes.any(row => row.forbids(chord, note.pitch))
+      and @outline.melody.clashes.any(row => forbids(row, chord, note.pitch))
   })
 }
+
+fn forbids(row: Clash, chord: Chord, pitch: Int) -> Bool {
+  tones = chord.quality.semitones().map(distance => chord.root + distance)
+  match row {
+    :above_any_tone(distance) => tones.any(tone => is_above(pitch, tone, distance))
+    :above_root(quality, distance) =>
+      chord.quality == quality and is_above(pitch, chord.root, distance)
+    :outside_chord => not tones.any(tone => is_above(pitch, tone, 0))
+  }
+}
+
+fn is_above(pitch: i128, tone: i128, distance: i128) -> Bool { (pitch - tone - distance) % 12 == 0 }
 
 fn Audit.check_tree(self) {
   nodes = @result.tree.nodes

@@ -2,6 +2,7 @@ import elaborate { Anchor, Clash, Degree, Length, Melody, Note, Options, Outline
 import random
 import ../modes
 import ../presets
+import ../qualities
 import ./audit { audit }
 import ./helpers { anchor, in_c }
 
@@ -15,13 +16,24 @@ fn draw_outline(edit rng: random.Rng) -> Outline {
   })
 
   notes = List.filled_by(rng.below(20), _ => Note {
-    pitch: rng.between(55, 80),
+    pitch: rng.between(0, 127),
     start: rng.below(70),
     length: rng.between(1, 6),
     is_accented: rng.chance(0.6),
   })
 
-  Outline { scale, anchors, melody: Melody { notes, clashes: [:above_any_tone(1)] } }
+  clashes = List.filled_by(rng.between(1, 2), _ => draw_clash(edit rng))
+  Outline { scale, anchors, melody: Melody { notes, clashes } }
+}
+
+fn draw_clash(edit rng: random.Rng) -> Clash {
+  quality = [qualities.major, qualities.minor, qualities.dominant7][rng.below(3)]
+  match rng.below(5) {
+    0 => :outside_chord
+    1 => :above_root(quality, rng.between(-12, 24))
+    2 => :above_any_tone(rng.between(-12, 24))
+    else => :above_any_tone(1)
+  }
 }
 
 test "likely outlines keep every rule" {
