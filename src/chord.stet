@@ -1,7 +1,9 @@
 // Chords, and the symbols that a lead sheet uses for them.
 
 import ../qualities
-import ./pitch { Intervals, PitchClass, Spelling, pitch_class, pitch_name, read_pitch, transpose }
+import ./pitch {
+  Intervals, PitchClass, Spelling, is_same_note, pitch_class, pitch_name, read_pitch, transpose,
+}
 
 pub data Chord { root: PitchClass, quality: Intervals }
 
@@ -55,11 +57,32 @@ internal fn Chord.repeats(self, previous: Chord) -> Bool {
 }
 
 pub fn Chord.pitches(self) -> Set<PitchClass> {
-  Set.of(@quality.semitones().map(distance => transpose(@root, distance)))
+  claim every pitch: PitchClass { result.has(pitch) == @includes(pitch) }
+
+  distances = @quality.semitones()
+  notes = distances.map(distance => transpose(@root, distance))
+  prove every note in notes { @includes(note) }
+  prove every pitch: PitchClass {
+    if @includes(pitch) { notes.has(pitch) }
+  } by {
+    prove distances.has((pitch - @root).floor_mod(12))
+    prove transpose(@root, (pitch - @root).floor_mod(12)) == pitch
+  }
+
+  Set.of(notes)
 }
 
 // Returns MIDI note numbers in close position, from the first root at or above `lowest`.
 pub fn Chord.voicing(self, lowest: u8) -> List<Int> {
+  claim result.size > 0 and is_same_note(result[0], @root) and lowest <= result[0] < lowest + 12
+
+  // It rises through all of the chord's notes, and no others, within an octave.
+  claim every at in 1..result.size { result[at - 1] < result[at] }
+  claim every pitch in result { @includes(pitch) and pitch < result[0] + 12 }
+  claim every pitch in result[0]..result[0] + 12 {
+    if @includes(pitch) { result.has(pitch) }
+  }
+
   bass = Int(lowest) + pitch_class(@root - lowest)
   @quality.semitones().map(distance => bass + distance)
 }

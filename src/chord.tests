@@ -35,6 +35,13 @@ test "other text is refused" {
   expect Chord.parse(symbol) fails UnknownChord { .. }
 }
 
+test "a voicing starts on the first root at or above the lowest note" {
+  chord = Chord.parse("G7")
+  expect chord.voicing(u8(each(44..56))) == [55, 59, 62, 65]
+  expect chord.voicing(56) == [67, 71, 74, 77]
+  expect chord.voicing(0) == [7, 11, 14, 17]
+}
+
 expect Chord.parse("Cb") == Chord.parse("B")
 expect Chord.parse("G7").voicing(48) == [55, 59, 62, 65]
 expect Chord.parse("C").voicing(48) == [48, 52, 55]

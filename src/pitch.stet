@@ -39,6 +39,11 @@ pub fn Intervals.has(self, semitones: Int) -> Bool { @members[pitch_class(semito
 
 // Returns the distances in rising order, starting with 0.
 pub fn Intervals.semitones(self) -> List<Int> {
+  claim result.size > 0 and result[0] == 0
+  claim every at in 1..result.size { result[at - 1] < result[at] }
+  claim every distance in result { 0 <= distance < 12 }
+  claim every distance in 0..12 { result.has(distance) == @includes(distance) }
+
   var found = List<Int>()
   for distance, is_member in @members {
     if is_member { found.push(distance) }
