@@ -16,7 +16,7 @@
 - A cut goes to the nearest tick on the grid, or the later of two. If a chord would then be too short, cover a mark or clash, the rule doesn't fit. Its shares aren't bent to make it fit.
 - The grid counts from tick 0. Anchors needn't start on it.
 - An accented note counts for as long as it's held, in any octave. The table is taken literally, so `:above_any_tone(1)` forbids C over Cmaj7.
-- A chord with the same root as the one before it, and no new note, is a repeat. A division adds a repeat only when no other division fits anywhere, and a substitution never adds one. A repeat counts toward the busyness.
+- A chord with the same root as the one before it, and no new note, is a repeat. A division adds a repeat only when no other division fits anywhere, and a substitution never adds one. Ending one repeat while starting another doesn't add one. A repeat counts toward the busyness.
 - Each anchor, and each chord that a division makes, gets one chance of substitution. A substitute gets no other until it's divided.
 - Once a chord has been prepared, it isn't substituted, and a `:replace` rule has to begin with it. A `:replace` rule that divides a preparation has to end with it. More preparations may still come between the two.
 - A preparation's chain starts at the anchor that it leads toward, even if it took its time from the anchor before. The tree shows whose time it took.

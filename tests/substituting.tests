@@ -69,3 +69,19 @@ test "a substitution that changes nothing isn't recorded" {
   outline = in_c([anchor("Fm", 4, marks: [])])
   expect elaborate.expand(outline, [from_minor], always_substitute(1)).tree.nodes.size == 1
 }
+
+test "a substitution never adds a repeat, on either side" {
+  free = anchor("G7", 4, marks: [])
+  options = always_substitute(each(2, 9))
+  expect outcomes(in_c([anchor("Db7", 4), free]), [tritone], options) == ["Db7:4 G7:4"]
+  expect outcomes(in_c([free, anchor("Db7", 4)]), [tritone], options) == ["G7:4 Db7:4"]
+
+  // Dropping a note is a repeat, but adding one isn't.
+  expect outcomes(in_c([free, anchor("Db", 4)]), [tritone], options) == ["G7:4 Db:4"]
+  expect outcomes(in_c([anchor("Db", 4), free]), [tritone], options) == ["Db:4 Db7:4"]
+}
+
+test "a substitution may trade one repeat for another" {
+  outline = in_c([anchor("G7", 4), anchor("G7", 4, marks: []), anchor("Db7", 4)])
+  expect outcomes(outline, [tritone], always_substitute(3)) == ["G7:4 Db7:4 Db7:4"]
+}
