@@ -78,6 +78,20 @@ test "a preparation may be decorated or substituted, but doesn't wander off" {
     == ["F:4 Em:4 C:4"]
 }
 
+test "a substitute for a preparation goes on leading to its chord" {
+  outline = in_c([anchor("F", 8), anchor("C", 4)])
+  to_tonic = Rule { ..fifth_above, degrees: [1] }
+  stand_in = Rule { name: "stand in", action: :replace, parts: [third_below], degrees: [5] }
+  fourth_above = Part { root: :steps(3), tones: :triad }
+  leave = Rule { name: "leave", action: :replace, parts: [Part {}, fourth_above], degrees: [3] }
+  enter = Rule { ..leave, name: "enter", parts: [fourth_above, Part {}] }
+  options = Options { ..busyness(4), substitution_percent: 100 }
+
+  // Em stands in for G, so Am may come before it but not after it.
+  expect outcomes(outline, [to_tonic, stand_in, leave, enter], options)
+    == ["F:4 Am:2 Em:2 C:4", "F:4 Em:2 G:2 C:4"]
+}
+
 test "a chord that has been prepared isn't substituted" {
   stand_in = Rule { name: "stand in", action: :replace, parts: [third_below], degrees: [1] }
   options = Options { ..busyness(2), substitution_percent: 50 }
