@@ -3,6 +3,7 @@
 pub module
 
 import ./src/chord
+import ./src/explanation
 import ./src/melody
 import ./src/outline as outlines
 import ./src/part
@@ -89,6 +90,15 @@ pub fn expand(outline: Outline, rules: [Rule], options: Options) -> Progression 
 
   claim if succeeds {
     result.chords.size + result.shortfall == max(options.busyness, outline.anchors.size)
+  }
+
+  // The chords are the leaves of the tree.
+  claim if succeeds {
+    every timed in result.chords { explanation.has_leaf(timed, result.tree.nodes) }
+  }
+
+  claim if succeeds {
+    explanation.plays_every_leaf(result.chords, result.tree.nodes)
   }
 
   expanded = search.run(outline, rules, options)

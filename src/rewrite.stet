@@ -30,6 +30,11 @@ type Piece { harmony: Harmony, share: Share, role: Role, source: NodeId }
 // chords.
 pub fn Rewrite.children(self, tree: Tree, home: Scale, grid: Length) -> List<Node>? {
   claim if result is some(nodes) { nodes.size == @rule.chords_added() + 1 }
+  claim if result is some(nodes) {
+    every node in nodes {
+      node.children.size == 0 and node.cause is some(cause) and cause.source < tree.nodes.size
+    }
+  }
 
   pieces = try @pieces(tree, home)
   if pieces is [only] and only.harmony.chord == tree.nodes[@host].harmony.chord { return none }

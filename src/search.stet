@@ -3,11 +3,13 @@
 import random
 import ./chord { Chord }
 import ./duty { Duty }
+import ./explanation { has_leaf, plays_every_leaf }
 import ./outline { Outline, OutlineError }
 import ./part { Harmony }
 import ./progression { Progression }
 import ./rewrite { Rewrite, rewrites_of }
 import ./rule { Rule }
+import ./scale { Scale }
 import ./span { Length }
 import ./timeline { TimedChord, Timeline, respects, tiles }
 import ./tree { Node, NodeId, Tree }
@@ -41,11 +43,17 @@ type Search {
   options: Options,
   timeline: Timeline,
   rng: random.Rng,
-  tree: Tree = Tree.new(),
+  tree: Tree,
   // There's one for each node of the tree.
-  duties: List<Duty> = [],
+  duties: List<Duty>,
   turns: Heap<Turn> = Heap(),
 }
+  // The timeline's chords are the tree's leaves, one for one.
+  claim every timed in @timeline.chords { has_leaf(timed, @tree.nodes) }
+  claim plays_every_leaf(@timeline.chords, @tree.nodes)
+  claim every at, timed in @timeline.chords {
+    every earlier in 0..at { @timeline.chords[earlier].node != timed.node }
+  }
 
 pub fn run(outline: Outline, rules: [Rule], options: Options) -> Progression fails OutlineError {
   claim succeeds == outline.is_playable(options.min_length)
@@ -60,25 +68,33 @@ pub fn run(outline: Outline, rules: [Rule], options: Options) -> Progression fai
     result.chords.size + result.shortfall == max(options.busyness, outline.anchors.size)
   }
 
+  claim if succeeds {
+    every timed in result.chords { has_leaf(timed, result.tree.nodes) }
+  }
+
+  claim if succeeds { plays_every_leaf(result.chords, result.tree.nodes) }
+
   timeline = Timeline.new(outline, options.min_length)
-  var search = Search { rules, options, timeline, rng: random.new(options.seed) }
-  search.plant_anchors()
+  tree = plant_anchors(timeline.chords, outline.scale)
+  duties = List.filled(tree.nodes.size, Duty {})
+  var search = Search { rules, options, timeline, rng: random.new(options.seed), tree, duties }
+  search.settle(0, outline.anchors.size)
   search.divide_until_busy()
 
   shortfall = Size(max(options.busyness - search.timeline.chords.size, 0))
   Progression { scale: outline.scale, chords: search.timeline.chords, tree: search.tree, shortfall }
 }
 
-fn Search.plant_anchors(edit self) {
-  claim @room() == (old self).room()
+fn plant_anchors(anchors: [TimedChord], key: Scale) -> Tree {
+  claim result.nodes
+    == anchors.map(timed => Node { span: timed.span, harmony: Harmony { chord: timed.chord, key } })
 
-  for at in 0..@timeline.chords.size {
-    timed = @timeline.chords[at]
-    @tree.add_anchor(timed.span, Harmony { chord: timed.chord, key: @timeline.outline.scale })
-    @duties.push(Duty {})
+  var tree = Tree.new()
+  for timed in anchors {
+    tree.add_anchor(timed.span, Harmony { chord: timed.chord, key })
   }
 
-  @settle(0, @timeline.chords.size)
+  tree
 }
 
 fn Search.divide_until_busy(edit self) {
@@ -188,6 +204,10 @@ fn count_repeats(chords: [Chord]) -> Int {
 
 // Puts the children in place of the chord at this position, if the timeline allows it.
 fn Search.graft(edit self, at: Size, children: [Node]) -> Bool {
+  proved require every child in children {
+    child.children.size == 0 and child.cause is some(cause) and cause.source < @tree.nodes.size
+  }
+
   host = @timeline.chords[at]
   pieces = List.filled_by(children.size, index => TimedChord {
     span: children[index].span,
@@ -197,6 +217,6 @@ fn Search.graft(edit self, at: Size, children: [Node]) -> Bool {
   })
 
   if not @timeline.replace(at, pieces) { return false }
-  for child in children { @tree.add_child(host.node, child) }
+  @tree.add_children(host.node, children)
   true
 }

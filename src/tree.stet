@@ -42,11 +42,15 @@ internal fn Tree.add_anchor(edit self, span: Span, harmony: Harmony) {
   @nodes.push(Node { span, harmony })
 }
 
-internal fn Tree.add_child(edit self, parent: NodeId, take child: Node) {
-  require child.cause is some(cause) and cause.source < @nodes.size
+internal fn Tree.add_children(edit self, parent: NodeId, children: [Node]) {
+  require parent < @nodes.size
+  proved require every child in children {
+    child.cause is some(cause) and cause.source < @nodes.size
+  }
 
-  @nodes[parent].children.push(@nodes.size)
-  @nodes.push(child)
+  first = @nodes.size
+  @nodes[parent].children = List.filled_by(children.size, index => first + index)
+  @nodes.extend(children)
 }
 
 // Returns the anchor that a node comes from, and then each chord that a rule made from the one
