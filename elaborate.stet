@@ -101,6 +101,12 @@ pub fn expand(outline: Outline, rules: [Rule], options: Options) -> Progression 
     explanation.plays_every_leaf(result.chords, result.tree.nodes)
   }
 
+  // The tree's roots are the anchors, and the rules made all of its other nodes.
+  claim if succeeds { explanation.starts_with_anchors(result.tree.nodes, outline) }
+  claim if succeeds {
+    explanation.has_true_causes(result.tree.nodes, outline, rules)
+  }
+
   expanded = search.run(outline, rules, options)
   proof promises.durations_add_up(expanded.chords, outline.length())
   prove every index in 0..outline.anchors.size {

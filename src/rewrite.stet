@@ -1,5 +1,6 @@
 // Works out the nodes that a rule would put in a chord's place.
 
+import ./explanation { has_role, is_made_by }
 import ./part { Harmony, Share }
 import ./rhythm
 import ./rule { Rule }
@@ -11,7 +12,14 @@ import ./tree { Cause, Node, NodeId, Role, Tree }
 // either the host or the chord after it.
 pub data Rewrite { rule: read Rule, host: NodeId, target: NodeId }
 
+// It uses one of these rules, and only a preparation has a target other than its host.
+pub spec fn Rewrite.is_one_of(self, rules: [Rule]) -> Bool {
+  rules.has(@rule) and (@rule.action == :precede or @target == @host)
+}
+
 pub fn rewrites_of(rules: [Rule], host: NodeId, next: NodeId?) -> List<Rewrite> {
+  claim every rewrite in result { rewrite.is_one_of(rules) }
+
   var rewrites = List<Rewrite>()
   for rule in rules {
     rewrites.push(Rewrite { rule, host, target: host })
@@ -26,13 +34,19 @@ pub fn rewrites_of(rules: [Rule], host: NodeId, next: NodeId?) -> List<Rewrite> 
 // A chord that has a share of the time, but no span yet.
 type Piece { harmony: Harmony, share: Share, role: Role, source: NodeId }
 
+spec fn Piece.is_true(self, rule: Rule, tree: Tree, home: Scale) -> Bool {
+  source = tree.nodes.get(@source) else return false
+  has_role(@harmony, @role, source.harmony, rule, home)
+}
+
 // Returns none if the rule doesn't apply or changes nothing, or if the grid has no room for its
 // chords.
 pub fn Rewrite.children(self, tree: Tree, home: Scale, grid: Length) -> List<Node>? {
+  proved require @rule.action == :precede or @target == @host
   claim if result is some(nodes) { nodes.size == @rule.chords_added() + 1 }
   claim if result is some(nodes) {
     every node in nodes {
-      node.children.size == 0 and node.cause is some(cause) and cause.source < tree.nodes.size
+      node.children.size == 0 and is_made_by(node, @rule, tree.nodes, home)
     }
   }
 
@@ -50,6 +64,11 @@ pub fn Rewrite.children(self, tree: Tree, home: Scale, grid: Length) -> List<Nod
 }
 
 fn Rewrite.pieces(self, tree: Tree, home: Scale) -> List<Piece>? {
+  proved require @rule.action == :precede or @target == @host
+  claim if result is some(pieces) {
+    every piece in pieces { piece.is_true(@rule, tree, home) }
+  }
+
   host = tree.nodes[@host].harmony
   var pieces = List<Piece>()
   for index, harmony in try @rule.build(tree.nodes[@target].harmony, home) {

@@ -34,9 +34,26 @@ internal fn Rule.chords_added(self) -> Int {
   }
 }
 
+// The rule's limits on qualities and degrees let it be applied to this chord.
+pub spec fn Rule.applies_to(self, target: Harmony) -> Bool {
+  (@qualities.size == 0 or @qualities.has(target.chord.quality))
+    and (@degrees.size == 0
+      or (target.key.degree_of(target.chord.root) is some(degree) and @degrees.has(degree)))
+}
+
+// The rule applies to the target, and one of its parts builds this chord from it.
+pub spec fn Rule.makes(self, made: Harmony, target: Harmony, home: Scale) -> Bool {
+  opaque
+
+  @applies_to(target) and any recipe in @parts { recipe.build(target, home) == made }
+}
+
 // Returns a chord for each part, or none if the rule doesn't apply to this target.
 pub fn Rule.build(self, target: Harmony, home: Scale) -> List<Harmony>? {
   claim if result is some(chords) { chords.size == @parts.size }
+  claim if result is some(chords) {
+    every made in chords { @makes(made, target, home) }
+  }
 
   if not @accepts(target) { return none }
 

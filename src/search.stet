@@ -3,7 +3,9 @@
 import random
 import ./chord { Chord }
 import ./duty { Duty }
-import ./explanation { has_leaf, plays_every_leaf }
+import ./explanation {
+  has_leaf, has_true_causes, is_made_by, plays_every_leaf, starts_with_anchors,
+}
 import ./outline { Outline, OutlineError }
 import ./part { Harmony }
 import ./progression { Progression }
@@ -54,6 +56,8 @@ type Search {
   claim every at, timed in @timeline.chords {
     every earlier in 0..at { @timeline.chords[earlier].node != timed.node }
   }
+  claim starts_with_anchors(@tree.nodes, @timeline.outline)
+  claim has_true_causes(@tree.nodes, @timeline.outline, @rules)
 
 pub fn run(outline: Outline, rules: [Rule], options: Options) -> Progression fails OutlineError {
   claim succeeds == outline.is_playable(options.min_length)
@@ -73,6 +77,8 @@ pub fn run(outline: Outline, rules: [Rule], options: Options) -> Progression fai
   }
 
   claim if succeeds { plays_every_leaf(result.chords, result.tree.nodes) }
+  claim if succeeds { starts_with_anchors(result.tree.nodes, outline) }
+  claim if succeeds { has_true_causes(result.tree.nodes, outline, rules) }
 
   timeline = Timeline.new(outline, options.min_length)
   tree = plant_anchors(timeline.chords, outline.scale)
@@ -161,6 +167,7 @@ fn Search.settle(edit self, first: Size, end: Size) {
 
 // Draws rewrites by weight until one fits, and returns how many chords it made.
 fn Search.apply_one(edit self, at: Size, take untried: List<Rewrite>, may_repeat: Bool) -> Size? {
+  proved require every rewrite in untried { rewrite.is_one_of(@rules) }
   claim @room() == (old self).room() - ((result else 1) - 1)
   claim if result is some(made) {
     any rewrite in old untried { made == rewrite.rule.chords_added() + 1 }
@@ -168,6 +175,7 @@ fn Search.apply_one(edit self, at: Size, take untried: List<Rewrite>, may_repeat
 
   while @rng.weighted(untried.map(rewrite => F64(rewrite.rule.weight))) is some(drawn) {
     decreases untried.size
+    invariant every left in untried { left.is_one_of(@rules) }
     invariant every left in untried {
       any given in old untried { left.rule.chords_added() == given.rule.chords_added() }
     }
@@ -205,8 +213,12 @@ fn count_repeats(chords: [Chord]) -> Int {
 // Puts the children in place of the chord at this position, if the timeline allows it.
 fn Search.graft(edit self, at: Size, children: [Node]) -> Bool {
   proved require every child in children {
-    child.children.size == 0 and child.cause is some(cause) and cause.source < @tree.nodes.size
+    child.children.size == 0 and any rule in @rules {
+      is_made_by(child, rule, @tree.nodes, @timeline.outline.scale)
+    }
   }
+
+  claim @room() == (old self).room() - if result { children.size - 1 } else { 0 }
 
   host = @timeline.chords[at]
   pieces = List.filled_by(children.size, index => TimedChord {
