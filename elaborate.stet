@@ -107,12 +107,29 @@ pub fn expand(outline: Outline, rules: [Rule], options: Options) -> Progression 
     explanation.has_true_causes(result.tree.nodes, outline, rules)
   }
 
+  // Each chord's chain of rules leads from one of the anchors to that chord.
+  claim if succeeds {
+    every timed in result.chords {
+      if result.chain(timed) returns chain {
+        explanation.explains(chain, timed.chord, outline, rules)
+      }
+    }
+  }
+
   expanded = search.run(outline, rules, options)
   proof promises.durations_add_up(expanded.chords, outline.length())
   prove every index in 0..outline.anchors.size {
     promises.sounds_on_marks(expanded.chords, outline, index)
   } by {
     promises.anchor_sounds(expanded.chords, outline, index)
+  }
+
+  prove every timed in expanded.chords {
+    if expanded.chain(timed) returns chain {
+      explanation.explains(chain, timed.chord, outline, rules)
+    }
+  } by {
+    explanation.chain_is_true(expanded.tree, timed, outline, rules)
   }
 
   expanded

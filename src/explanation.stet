@@ -1,11 +1,12 @@
 // What it means for the tree to tell the truth about a progression.
 
+import ./chord { Chord }
 import ./outline { Outline }
 import ./part { Harmony }
 import ./rule { Rule }
 import ./scale { Scale }
 import ./timeline { TimedChord }
-import ./tree { Node, Role }
+import ./tree { Node, Role, Tree }
 
 // The chord's node is a leaf, with that chord and that span.
 pub spec fn has_leaf(timed: TimedChord, nodes: [Node]) -> Bool {
@@ -62,4 +63,38 @@ pub spec fn has_true_causes(nodes: [Node], outline: Outline, rules: [Rule]) -> B
   every id in outline.anchors.size..nodes.size {
     any rule in rules { is_made_by(nodes[id], rule, nodes, outline.scale) }
   }
+}
+
+// The chain starts at one of the anchors and ends at the chord, and each link follows from the one
+// before it.
+pub spec fn explains(chain: [Node], chord: Chord, outline: Outline, rules: [Rule]) -> Bool {
+  chain.size > 0
+    and is_anchor(chain[0], outline)
+    and chain[chain.size - 1].harmony.chord == chord
+    and every link in 1..chain.size {
+      follows(chain[link], chain[link - 1].harmony, rules, outline.scale)
+    }
+}
+
+pub spec fn is_anchor(node: Node, outline: Outline) -> Bool {
+  node.cause is none
+    and node.harmony.key == outline.scale
+    and any anchor in outline.anchors { anchor.chord == node.harmony.chord }
+}
+
+// The node names one of the rules, which prepares or replaces the source with it.
+pub spec fn follows(node: Node, source: Harmony, rules: [Rule], home: Scale) -> Bool {
+  cause = node.cause else return false
+  cause.role != :continues and any rule in rules {
+    rule.name == cause.rule and has_role(node.harmony, cause.role, source, rule, home)
+  }
+}
+
+pub proof fn chain_is_true(tree: Tree, timed: TimedChord, outline: Outline, rules: [Rule]) {
+  require starts_with_anchors(tree.nodes, outline), has_true_causes(tree.nodes, outline, rules)
+  require has_leaf(timed, tree.nodes)
+  claim if tree.chain(timed.node) returns chain { explains(chain, timed.chord, outline, rules) }
+
+  unfold starts_with_anchors(tree.nodes, outline)
+  unfold has_true_causes(tree.nodes, outline, rules)
 }

@@ -35,6 +35,14 @@ pub type Tree { pub readonly nodes: List<Node> = [] }
   claim every id, node in @nodes {
     if node.cause is some(cause) { cause.source < id }
   }
+  claim every node in @nodes { keeps_source(node, @nodes) }
+
+// If the node continues one of these, it has the same chord and key.
+spec fn keeps_source(node: Node, nodes: [Node]) -> Bool {
+  cause = node.cause else return true
+  source = nodes.get(cause.source) else return false
+  cause.role != :continues or node.harmony == source.harmony
+}
 
 internal fn Tree.new() -> Tree { Tree {} }
 
@@ -44,13 +52,18 @@ internal fn Tree.add_anchor(edit self, span: Span, harmony: Harmony) {
 
 internal fn Tree.add_children(edit self, parent: NodeId, children: [Node]) {
   require parent < @nodes.size
-  proved require every child in children {
-    child.cause is some(cause) and cause.source < @nodes.size
-  }
+  proved require every child in children { child.cause is not none and keeps_source(child, @nodes) }
 
   first = @nodes.size
   @nodes[parent].children = List.filled_by(children.size, index => first + index)
   @nodes.extend(children)
+}
+
+// The node is in the tree, which says that a rule made it from this harmony.
+pub spec fn Tree.derives(self, node: Node, from: Harmony) -> Bool {
+  cause = node.cause else return false
+  source = @nodes.get(cause.source) else return false
+  @nodes.has(node) and cause.role != :continues and source.harmony == from
 }
 
 // Returns the anchor that a node comes from, and then each chord that a rule made from the one
@@ -58,11 +71,18 @@ internal fn Tree.add_children(edit self, parent: NodeId, children: [Node]) {
 pub fn Tree.chain(self, id: NodeId) -> List<Node> {
   require id < @nodes.size
   claim terminates
-  claim result.size > 0 and result[0].cause is none
+  claim never panics
+  claim result.size > 0 and result[0].cause is none and @nodes.has(result[0])
+  claim every link in 1..result.size { @derives(result[link], result[link - 1].harmony) }
+  claim result[result.size - 1].harmony == @nodes[id].harmony
 
   var chain = List<Node>(), at = id
   while @nodes[at].cause is some(cause) {
     decreases at
+    invariant at < @nodes.size
+    invariant (chain.first() else @nodes[at]).harmony == @nodes[id].harmony
+    invariant every link in 1..chain.size { @derives(chain[link - 1], chain[link].harmony) }
+    invariant if chain.last() is some(last) { @derives(last, @nodes[at].harmony) }
 
     if not @nodes[at].is_continuation() { chain.push(@nodes[at]) }
     at = cause.source
