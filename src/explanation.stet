@@ -5,8 +5,9 @@ import ./outline { Outline }
 import ./part { Harmony }
 import ./rule { Rule }
 import ./scale { Scale }
+import ./span { Span }
 import ./timeline { TimedChord }
-import ./tree { Node, Role, Tree }
+import ./tree { Node, NodeId, Role, Tree }
 
 // The chord's node is a leaf, with that chord and that span.
 pub spec fn has_leaf(timed: TimedChord, nodes: [Node]) -> Bool {
@@ -62,6 +63,42 @@ pub spec fn has_true_causes(nodes: [Node], outline: Outline, rules: [Rule]) -> B
 
   every id in outline.anchors.size..nodes.size {
     any rule in rules { is_made_by(nodes[id], rule, nodes, outline.scale) }
+  }
+}
+
+// The child was made from this parent, or else prepares the chord that starts where it ends.
+pub spec fn belongs_under(child: Node, parent: Int, nodes: [Node]) -> Bool {
+  cause = child.cause else return false
+  source = nodes.get(cause.source) else return false
+  host = nodes.get(parent) else return false
+  cause.source == parent or (cause.role == :prepares and source.span.start == host.span.end)
+}
+
+pub spec fn has_true_parents(nodes: [Node]) -> Bool {
+  opaque
+
+  every parent, node in nodes {
+    every child in node.children {
+      parent < child < nodes.size and belongs_under(nodes[child], parent, nodes)
+    }
+  }
+}
+
+// The nodes with these ids fill the span in order, with no gap and no overlap.
+pub spec fn fills(ids: [NodeId], span: Span, nodes: [Node]) -> Bool {
+  ids.size > 0
+    and (every id in ids { id < nodes.size })
+    and nodes[ids[0]].span.start == span.start
+    and nodes[ids[ids.size - 1]].span.end == span.end
+    and every at in 1..ids.size { nodes[ids[at - 1]].span.end == nodes[ids[at]].span.start }
+}
+
+// Each node that has children shares out just its own time among them.
+pub spec fn shares_out_time(nodes: [Node]) -> Bool {
+  opaque
+
+  every node in nodes {
+    node.children.size == 0 or fills(node.children, node.span, nodes)
   }
 }
 

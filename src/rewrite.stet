@@ -12,13 +12,15 @@ import ./tree { Cause, Node, NodeId, Role, Tree }
 // either the host or the chord after it.
 pub data Rewrite { rule: read Rule, host: NodeId, target: NodeId }
 
-// It uses one of these rules, and only a preparation has a target other than its host.
-pub spec fn Rewrite.is_one_of(self, rules: [Rule]) -> Bool {
-  rules.has(@rule) and (@rule.action == :precede or @target == @host)
+// It applies one of these rules in the host's time, and only a preparation targets the next chord.
+pub spec fn Rewrite.is_one_of(self, rules: [Rule], host: NodeId, next: NodeId?) -> Bool {
+  rules.has(@rule)
+    and @host == host
+    and (@target == host or (@rule.action == :precede and @target == next))
 }
 
 pub fn rewrites_of(rules: [Rule], host: NodeId, next: NodeId?) -> List<Rewrite> {
-  claim every rewrite in result { rewrite.is_one_of(rules) }
+  claim every rewrite in result { rewrite.is_one_of(rules, host, next) }
 
   var rewrites = List<Rewrite>()
   for rule in rules {
@@ -39,6 +41,11 @@ spec fn Piece.is_true(self, rule: Rule, tree: Tree, home: Scale) -> Bool {
   has_role(@harmony, @role, source.harmony, rule, home)
 }
 
+// A preparation is made from the target, and any other chord from the host.
+pub spec fn Rewrite.has_source(self, source: NodeId, role: Role) -> Bool {
+  source == if role == :prepares { @target } else { @host }
+}
+
 // Returns none if the rule doesn't apply or changes nothing, or if the grid has no room for its
 // chords.
 pub fn Rewrite.children(self, tree: Tree, home: Scale, grid: Length) -> List<Node>? {
@@ -47,6 +54,12 @@ pub fn Rewrite.children(self, tree: Tree, home: Scale, grid: Length) -> List<Nod
   claim if result is some(nodes) {
     every node in nodes {
       node.children.size == 0 and is_made_by(node, @rule, tree.nodes, home)
+    }
+  }
+
+  claim if result is some(nodes) {
+    every node in nodes {
+      node.cause is some(cause) and @has_source(cause.source, cause.role)
     }
   }
 
@@ -66,7 +79,9 @@ pub fn Rewrite.children(self, tree: Tree, home: Scale, grid: Length) -> List<Nod
 fn Rewrite.pieces(self, tree: Tree, home: Scale) -> List<Piece>? {
   proved require @rule.action == :precede or @target == @host
   claim if result is some(pieces) {
-    every piece in pieces { piece.is_true(@rule, tree, home) }
+    every piece in pieces {
+      piece.is_true(@rule, tree, home) and @has_source(piece.source, piece.role)
+    }
   }
 
   host = tree.nodes[@host].harmony

@@ -4,7 +4,8 @@ import random
 import ./chord { Chord }
 import ./duty { Duty }
 import ./explanation {
-  has_leaf, has_true_causes, is_made_by, plays_every_leaf, starts_with_anchors,
+  belongs_under, has_leaf, has_true_causes, has_true_parents, is_made_by, plays_every_leaf,
+  shares_out_time, starts_with_anchors,
 }
 import ./outline { Outline, OutlineError }
 import ./part { Harmony }
@@ -58,6 +59,8 @@ type Search {
   }
   claim starts_with_anchors(@tree.nodes, @timeline.outline)
   claim has_true_causes(@tree.nodes, @timeline.outline, @rules)
+  claim has_true_parents(@tree.nodes)
+  claim shares_out_time(@tree.nodes)
 
 pub fn run(outline: Outline, rules: [Rule], options: Options) -> Progression fails OutlineError {
   claim succeeds == outline.is_playable(options.min_length)
@@ -79,6 +82,9 @@ pub fn run(outline: Outline, rules: [Rule], options: Options) -> Progression fai
   claim if succeeds { plays_every_leaf(result.chords, result.tree.nodes) }
   claim if succeeds { starts_with_anchors(result.tree.nodes, outline) }
   claim if succeeds { has_true_causes(result.tree.nodes, outline, rules) }
+  claim if succeeds {
+    has_true_parents(result.tree.nodes) and shares_out_time(result.tree.nodes)
+  }
 
   timeline = Timeline.new(outline, options.min_length)
   tree = plant_anchors(timeline.chords, outline.scale)
@@ -139,7 +145,7 @@ fn Search.divide(edit self, turn: Turn) {
 
   at = @position_of(turn.node)
   room = @room()
-  var rewrites = rewrites_of(@rules, turn.node, @timeline.chords.get(at + 1)?.node)
+  var rewrites = rewrites_of(@rules, @timeline.chords[at].node, @timeline.chords.get(at + 1)?.node)
   rewrites.retain(rewrite => 1 <= rewrite.rule.chords_added() <= room)
   if @apply_one(at, rewrites, turn.may_repeat) is some(made) { @settle(at, at + made) }
 }
@@ -165,9 +171,14 @@ fn Search.settle(edit self, first: Size, end: Size) {
   for at in max(first - 1, 0)..min(end + 1, @timeline.chords.size) { @queue(at) }
 }
 
+spec fn Search.may_try(self, rewrite: Rewrite, at: Size) -> Bool {
+  host = @timeline.chords.get(at) else return false
+  rewrite.is_one_of(@rules, host.node, @timeline.chords.get(at + 1)?.node)
+}
+
 // Draws rewrites by weight until one fits, and returns how many chords it made.
 fn Search.apply_one(edit self, at: Size, take untried: List<Rewrite>, may_repeat: Bool) -> Size? {
-  proved require every rewrite in untried { rewrite.is_one_of(@rules) }
+  proved require every rewrite in untried { @may_try(rewrite, at) }
   claim @room() == (old self).room() - ((result else 1) - 1)
   claim if result is some(made) {
     any rewrite in old untried { made == rewrite.rule.chords_added() + 1 }
@@ -175,7 +186,7 @@ fn Search.apply_one(edit self, at: Size, take untried: List<Rewrite>, may_repeat
 
   while @rng.weighted(untried.map(rewrite => F64(rewrite.rule.weight))) is some(drawn) {
     decreases untried.size
-    invariant every left in untried { left.is_one_of(@rules) }
+    invariant every left in untried { @may_try(left, at) }
     invariant every left in untried {
       any given in old untried { left.rule.chords_added() == given.rule.chords_added() }
     }
@@ -212,6 +223,11 @@ fn count_repeats(chords: [Chord]) -> Int {
 
 // Puts the children in place of the chord at this position, if the timeline allows it.
 fn Search.graft(edit self, at: Size, children: [Node]) -> Bool {
+  proved require at < @timeline.chords.size
+  proved require every child in children {
+    belongs_under(child, @timeline.chords[at].node, @tree.nodes)
+  }
+
   proved require every child in children {
     child.children.size == 0 and any rule in @rules {
       is_made_by(child, rule, @tree.nodes, @timeline.outline.scale)
