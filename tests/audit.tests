@@ -1,7 +1,9 @@
 // Checks a finished progression against the rules in NOTES.md, slowly and plainly. It trusts
 // `Rule.build`, which has its own tests, but nothing of the search.
 
-import elaborate { Chord, Clash, NodeId, Options, Outline, Progression, Rule, Span, Tick, Tree }
+import elaborate {
+  Chord, Clash, Harmony, Node, NodeId, Options, Outline, Progression, Rule, Span, Tick,
+}
 
 type Audit { outline: Outline, rules: List<Rule>, options: Options, result: Progression }
 
@@ -11,7 +13,7 @@ pub fn audit(outline: Outline, rules: [Rule], options: Options) {
   checks.check_time()
   checks.check_marks()
   checks.check_tree()
-  checks.check_busyness()
+  checks.check_history()
   expect elaborate.expand(outline, rules, options).tree.nodes == checks.result.tree.nodes
 }
 
@@ -133,47 +135,120 @@ fn Audit.rewritten(self, rule: Rule, host: NodeId, target: NodeId) -> List<(Chor
   pieces
 }
 
-fn Audit.check_busyness(self) {
-  chords = @result.chords
-  expect chords.size + @result.shortfall == max(@options.busyness, @outline.anchors.size)
-  for at, timed in chords {
-    for rule in @rules {
-      expect not @fits(rule, timed.node, timed.node)
-      if rule.action == :precede and chords.get(at + 1) is some(next) {
-        expect not @fits(rule, timed.node, next.node)
-      }
-    }
+// The progression partway through: the nodes that had been made, and those that were its chords.
+type Stage { nodes: [Node], playing: List<NodeId> }
+
+// Nodes are in the order that they were made, so the tree can be replayed a rule at a time.
+fn Audit.check_history(self) {
+  nodes = @result.tree.nodes
+  var made = @outline.anchors.size, playing = List.filled_by(made, id => NodeId(id))
+  while made < nodes.size {
+    at = playing.find_where(id => nodes[id].children.first() == made)
+      else panic("a rule is applied to a chord that's playing")
+
+    children = nodes[playing[at]].children
+    @check_step(Stage { nodes: nodes[..made], playing }, at, children.map(id => nodes[id]))
+    playing.replace_range(at, at + 1, children)
+    made += children.size
+  }
+
+  expect playing == @result.chords.map(timed => timed.node)
+  expect playing.size + @result.shortfall == max(@options.busyness, @outline.anchors.size)
+
+  last = Stage { nodes, playing }
+  for at in 0..playing.size { expect @divisions(last, at).is_empty() }
+}
+
+fn Audit.check_step(self, stage: Stage, at: Size, children: [Node]) {
+  host = stage.node_at(at)
+  rule = @rule_named(children[0].cause?.rule else panic("a child has a cause"))
+  adds_repeat = stage.adds_repeat(at, children.map(child => child.harmony.chord))
+  expect rule.action == :precede or stage.may_replace(at, children.map(child => child.harmony))
+
+  if children.size == 1 {
+    expect not adds_repeat and not is_substitute(stage.nodes, stage.playing[at])
+    return
+  }
+
+  // The longest chord goes first, but any division that adds no repeat goes before one that does.
+  for other in 0..stage.playing.size {
+    is_longer = stage.node_at(other).span.length() > host.span.length()
+    if not is_longer and not adds_repeat { continue }
+
+    expect @divisions(stage, other)
+      .all(chords => stage.adds_repeat(other, chords) and not (is_longer and adds_repeat))
   }
 }
 
-fn Audit.fits(self, rule: Rule, host: NodeId, target: NodeId) -> Bool {
-  pieces = @rewritten(rule, host, target) else return false
-  if rule.weight == 0 or not 1 <= pieces.size - 1 <= @result.shortfall { return false }
-
-  harmony = @result.tree.nodes[host].harmony
-  if rule.action == :replace {
-    built = rule.build(harmony, @outline.scale) else return false
-    if is_prepared(@result.tree, host) and built[0] != harmony { return false }
-    if is_preparation(@result.tree, host) and built[built.size - 1] != harmony { return false }
+// The chords of each division that fits at this position.
+fn Audit.divisions(self, stage: Stage, at: Size) -> List<List<Chord>> {
+  var found = List<List<Chord>>()
+  for rule in @rules {
+    targets = stage.playing[at..].first_items(if rule.action == :precede { 2 } else { 1 })
+    found.append(targets.filter_map(target => @division(stage, at, rule, target)))
   }
 
-  pieces.all(((chord, span)) => {
+  found
+}
+
+fn Audit.division(self, stage: Stage, at: Size, rule: Rule, target: NodeId) -> List<Chord>? {
+  pieces = try @rewritten(rule, stage.playing[at], target)
+  room = @options.busyness - stage.playing.size
+  if rule.weight == 0 or not 1 <= pieces.size - 1 <= room { return none }
+
+  harmony = stage.node_at(at).harmony
+  if rule.action == :replace
+      and not stage.may_replace(at, try rule.build(harmony, @outline.scale)) {
+    return none
+  }
+
+  fits = pieces.all(((chord, span)) => {
     is_free = not @clashes(chord, span) and not @marks().any(mark => span.has(mark.0))
     span.length() >= @options.min_length and (chord == harmony.chord or is_free)
   })
+
+  if fits { pieces.map(piece => piece.0) } else { none }
 }
 
-fn is_prepared(tree: Tree, id: NodeId) -> Bool {
-  if tree.nodes.any(node => node.cause?.role == :prepares and node.cause?.source == id) {
-    return true
+fn Stage.node_at(self, at: Size) -> read Node { @nodes[@playing[at]] }
+
+fn Stage.adds_repeat(self, at: Size, replacements: [Chord]) -> Bool {
+  chords = @playing.map(id => @nodes[id].harmony.chord)
+  count_repeats(chords[..at] + replacements + chords[at + 1..]) > count_repeats(chords)
+}
+
+fn count_repeats(chords: [Chord]) -> Int {
+  var repeats = 0
+  for at in 1..chords.size {
+    (previous, chord) = (chords[at - 1], chords[at])
+    if chord.root == previous.root and previous.pitches().has_all(chord.pitches()) { repeats += 1 }
   }
 
-  cause = tree.nodes[id].cause else return false
-  cause.role == :continues and is_prepared(tree, cause.source)
+  repeats
 }
 
-fn is_preparation(tree: Tree, id: NodeId) -> Bool {
-  cause = tree.nodes[id].cause else return false
-  stands_in = cause.role == :continues or tree.nodes[cause.source].children.size == 1
-  cause.role == :prepares or (stands_in and is_preparation(tree, cause.source))
+// Says whether these replacements would leave every preparation leading to its chord.
+fn Stage.may_replace(self, at: Size, built: [Harmony]) -> Bool {
+  harmony = @node_at(at).harmony
+  if built[0] != harmony and is_prepared(@nodes, @playing[at]) { return false }
+  built.size == 1 or built[built.size - 1] == harmony or not is_preparation(@nodes, @playing[at])
+}
+
+fn is_prepared(nodes: [Node], id: NodeId) -> Bool {
+  if nodes.any(node => node.cause?.role == :prepares and node.cause?.source == id) { return true }
+
+  cause = nodes[id].cause else return false
+  cause.role == :continues and is_prepared(nodes, cause.source)
+}
+
+fn is_preparation(nodes: [Node], id: NodeId) -> Bool {
+  cause = nodes[id].cause else return false
+  stands_in = cause.role == :continues or is_substitute(nodes, id)
+  cause.role == :prepares or (stands_in and is_preparation(nodes, cause.source))
+}
+
+fn is_substitute(nodes: [Node], id: NodeId) -> Bool {
+  nodes[id].cause is some(cause)
+    and cause.role == :replaces
+    and nodes[cause.source].children == [id]
 }
