@@ -23,6 +23,35 @@ test "each rule builds the chords that its comment gives" {
   expect built.map(harmony => "{harmony.chord}").join(" ") == expected
 }
 
+test "each rule changes the triads of C major that it's meant for, and no others" {
+  (rule, expected) = each(
+    (fifth_above, "G C, Am Dm, Bdim Em, C F, Dm G, Em Am, F Bdim"),
+    (plagal, "F C"),
+    (step_below, "F G, G Am"),
+    (falling_third, "C Am, F Dm, Am F"),
+    (neighbor, "C F C, G C G"),
+    (third_below, "Am, Dm"),
+    (dominant, "G7 C, A7 Dm, B7 Em, C7 F, D7 G, E7 Am"),
+    (two_five, "Dm7 G7 C, Em7b5 A7 Dm, F#m7b5 B7 Em, Gm7 C7 F, Am7 D7 G, Bm7b5 E7 Am"),
+    (related_two, ""),
+    (rising_fourth, "C Fmaj7, Dm G7, Em Am7, Am Dm7"),
+    (tritone_substitute, ""),
+    (from_minor, "Fm, Ab"),
+  )
+
+  scale = Scale.parse("C major")
+  busyness = rule.parts.size + if rule.action == :precede { 1 } else { 0 }
+  options = Options { busyness, min_length: 1, substitution_percent: 100 }
+  var changes = List<Text>()
+  for symbol in ["C", "Dm", "Em", "F", "G", "Am", "Bdim"] {
+    chords = elaborate.expand(in_c([anchor(symbol, 4, marks: [])]), [rule], options).chords
+    played = chords.map(timed => scale.symbol_of(timed.chord)).join(" ")
+    if played != symbol { changes.push(played) }
+  }
+
+  expect changes.join(", ") == expected
+}
+
 test "each style reaches the busyness, and most seeds give something new" {
   rules = each(diatonic, pop, jazz)
   outline = in_c([anchor("C", 8), anchor("F", 8), anchor("G7", 8), anchor("C", 8, marks: [0, 7])])

@@ -20,6 +20,7 @@ test "steps follow the key" {
 test "semitones ignore the key" {
   expect built(Part { root: :semitones(6) }, "G7") == "Db7 in C major"
   expect built(Part { root: :semitones(6), tones: :triad }, "G7") == "nothing"
+  expect built(Part { root: :semitones(6), tones: :seventh }, "G7") == "nothing"
   expect built(Part { root: :semitones(-1), tones: :quality(qualities.diminished7) }, "Dm")
     == "Dbdim7 in C major"
 }
@@ -29,6 +30,7 @@ test "a parallel key keeps the degree" {
   expect built(from_minor, "F") == "Fm in C minor"
   expect built(from_minor, "Am") == "Ab in C minor"
   expect built(from_minor, "Bb7") == "Bb in C minor"
+  expect built(from_minor, "Dm", "F major") == "Db in F minor"
 }
 
 test "a parallel key of another size keeps the pitch" {
@@ -41,9 +43,12 @@ test "a target can lend its own key" {
   second = Part { root: :steps(1), tones: :seventh, key: :of_target }
   expect built(second, "F") == "Gm7 in F major"
   expect built(second, "Am7") == "Bm7b5 in A minor"
-  expect built(second, each("Bdim", "Gsus4")) == "nothing"
+  expect built(second, each("Bdim", "Caug", "Gsus4")) == "nothing"
   expect built(Part { ..second, key: :on_target(modes.phrygian) }, "Am") == "Bbmaj7 in A phrygian"
 }
+
+// With both thirds, the minor one is heard as a sharp ninth.
+expect mode_of(Intervals.of([0, 4, 7, 10, 15])) == modes.major
 
 test "a borrowed key lasts until a part goes home" {
   fourth = Part { root: :steps(3), tones: :triad }

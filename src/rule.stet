@@ -50,6 +50,8 @@ pub spec fn Rule.makes(self, made: Harmony, target: Harmony, home: Scale) -> Boo
 
 // Returns a chord for each part, or none if the rule doesn't apply to this target.
 pub fn Rule.build(self, target: Harmony, home: Scale) -> List<Harmony>? {
+  claim (result is not none)
+    == (@applies_to(target) and every recipe in @parts { recipe.build(target, home) is not none })
   claim if result is some(chords) { chords.size == @parts.size }
   claim if result is some(chords) {
     every made in chords { @makes(made, target, home) }

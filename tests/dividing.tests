@@ -53,6 +53,13 @@ test "a rule can be kept to some qualities or degrees, or turned off" {
   expect outcomes(outline, [Rule { ..fall, weight: 0 }], busyness(6)) == ["C:2 Dm:2 Em:2"]
 }
 
+test "a target needs both the quality and the degree, and a root outside the key has no degree" {
+  fifth = Part { root: :semitones(7) }
+  rule = Rule { ..fall, parts: [Part {}, fifth], qualities: [qualities.major], degrees: [1] }
+  outline = in_c([anchor("C", 2), anchor("Cm", 2), anchor("F", 2), anchor("Db", 2)])
+  expect outcomes(outline, [rule], busyness(8)) == ["C:1 G:1 Cm:2 F:2 Db:2"]
+}
+
 test "a rule is chosen in proportion to its weight" {
   rise = Rule { ..fall, parts: [Part {}, Part { root: :steps(2), tones: :triad }], weight: 3 }
   results = List.filled_by(
