@@ -37,6 +37,27 @@ test "substitutions are as common as the options say" {
   expect fewest <= substituted <= most
 }
 
+test "every anchor, and every chord that a division makes, gets its chance" {
+  anchors = ["D7", "G7", "C7", "F7"].map(symbol => anchor(symbol, 4, marks: []))
+  expect outcomes(in_c(anchors), [tritone], always_substitute(4)) == ["Ab7:4 Db7:4 Gb7:4 B7:4"]
+
+  parts = [9, 2, 7].map(distance => Part {
+    root: :semitones(distance),
+    tones: :quality(qualities.dominant7),
+  })
+
+  dominants = Rule { name: "dominants", action: :precede, parts }
+  expect outcomes(
+    in_c([anchor("F", 4), anchor("C", 4)]),
+    [dominants, tritone],
+    always_substitute(5),
+  ) == ["F:1 Eb7:1 Ab7:1 Db7:1 C:4"]
+}
+
+// These are the defaults that README.md gives.
+expect Options { busyness: 1, min_length: 1 }
+  == Options { busyness: 1, min_length: 1, grid: 1, substitution_percent: 25, seed: 0 }
+
 test "a substitution that clashes is rejected, and another is tried" {
   // D is a semitone above the root of D flat 7, and is a note of G minor.
   melody = Melody {
