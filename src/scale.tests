@@ -1,3 +1,5 @@
+import ../qualities
+
 fn chords_of(name: Str, notes: u8) -> Text {
   scale = Scale.parse(name)
   chords = List.filled_by(7, place => scale.chord_on(Degree(place + 1), notes))
@@ -21,6 +23,25 @@ test "a chord from outside the key has its usual spelling" {
   )
 
   expect Scale.parse(key).symbol_of(Chord.parse(symbol)) == symbol
+}
+
+fn roots_in(key: Str, quality: Intervals) -> Text {
+  List.filled_by(12, root => Scale.parse(key).symbol_of(Chord { root, quality })).join(" ")
+}
+
+expect roots_in("C major", qualities.major) == "C Db D Eb E F Gb G Ab A Bb B"
+expect roots_in("G major", qualities.major) == "C Db D Eb E F F# G Ab A Bb B"
+expect roots_in("C major", qualities.minor) == "Cm C#m Dm Ebm Em Fm F#m Gm G#m Am Bbm Bm"
+
+test "each key has its usual name" {
+  (mode, tonics) = each(
+    (modes.major, "C Db D Eb E F F# G Ab A Bb B"),
+    (modes.minor, "C C# D Eb E F F# G G# A Bb B"),
+  )
+
+  for tonic, name in tonics.words().list() {
+    expect "{Scale { tonic, mode }}".starts_with("{name} ")
+  }
 }
 
 test "each church mode is the white keys from its own tonic" {

@@ -1,6 +1,8 @@
-import elaborate { Options, Part, Progression, Rule }
+import elaborate { Options, Outline, Part, Progression, Rule, Scale }
+import ../modes
+import ../presets
 import ../qualities
-import ./helpers { anchor, in_c }
+import ./helpers { anchor, busyness, in_c }
 
 fn sample() -> Progression {
   dominant = Rule {
@@ -34,4 +36,39 @@ test "the tree shows whose time each chord took" {
         2..4 Gb7 (tritone)
     4..8 F (anchor)
     """
+}
+
+test "a long chain is written in full" {
+  outline = in_c([anchor("C", 16, marks: [15])])
+  progression = elaborate.expand(outline, [presets.fifth_above], busyness(5))
+  expect progression.explain(progression.chords[0])
+    == "C (anchor) > G (fifth above) > Dm (fifth above) > Am (fifth above) > Em (fifth above)"
+}
+
+test "a parallel key is named as a borrowed one" {
+  options = Options { ..busyness(1), substitution_percent: 100 }
+  progression = elaborate.expand(in_c([anchor("F", 4, marks: [])]), [presets.from_minor], options)
+  expect progression.explain(progression.chords[0])
+    == "F (anchor) > Fm (from the minor, in C minor)"
+}
+
+test "symbols are spelled for the outline's scale, even in a borrowed key" {
+  // In D minor itself, this chord would be written Gb7.
+  mediant = Rule {
+    name: "mediant",
+    action: :precede,
+    parts: [
+      Part {
+        root: :semitones(4),
+        tones: :quality(qualities.dominant7),
+        key: :parallel(modes.minor),
+      },
+    ],
+  }
+
+  outline = Outline { scale: Scale.parse("D major"), anchors: [anchor("D", 4, marks: [3])] }
+  progression = elaborate.expand(outline, [mediant], busyness(2))
+  expect "{progression}" == "F#7:2 D:2"
+  expect progression.explain(progression.chords[0]) == "D (anchor) > F#7 (mediant, in D minor)"
+  expect progression.tree_text().lines()[1] == "  0..2 F#7 (mediant, in D minor) before D"
 }
