@@ -84,6 +84,11 @@ pub fn expand(outline: Outline, rules: [Rule], options: Options) -> Progression 
     every timed in result.chords { timeline.respects(timed, outline) }
   }
 
+  // Even that one is only kept, and never brought in by a rule where it would clash.
+  claim if succeeds {
+    explanation.brings_in_no_clash(result.tree.nodes, outline.melody)
+  }
+
   claim if succeeds {
     every timed in result.chords { timed.span.end - timed.span.start >= options.min_length }
   }

@@ -1,6 +1,7 @@
 // What it means for the tree to tell the truth about a progression.
 
 import ./chord { Chord }
+import ./melody { Melody }
 import ./outline { Outline }
 import ./part { Harmony }
 import ./rule { Rule }
@@ -99,6 +100,20 @@ pub spec fn shares_out_time(nodes: [Node]) -> Bool {
 
   every node in nodes {
     node.children.size == 0 or fills(node.children, node.span, nodes)
+  }
+}
+
+// A rule may keep the chord whose time it divides, but any other has to suit the melody. That
+// includes an anchor's chord, if a rule brings it back.
+pub spec fn brings_in_no_clash(nodes: [Node], melody: Melody) -> Bool {
+  opaque
+
+  every parent in nodes {
+    every id in parent.children {
+      nodes.get(id) is some(child)
+        and (child.harmony.chord == parent.harmony.chord
+          or melody.suits(child.harmony.chord, child.span))
+    }
   }
 }
 

@@ -4,8 +4,8 @@ import random
 import ./chord { Chord }
 import ./duty { Duty }
 import ./explanation {
-  belongs_under, has_leaf, has_true_causes, has_true_parents, is_made_by, plays_every_leaf,
-  shares_out_time, starts_with_anchors,
+  belongs_under, brings_in_no_clash, has_leaf, has_true_causes, has_true_parents, is_made_by,
+  plays_every_leaf, shares_out_time, starts_with_anchors,
 }
 import ./outline { Outline, OutlineError }
 import ./part { Harmony }
@@ -57,10 +57,12 @@ type Search {
   claim every at, timed in @timeline.chords {
     every earlier in 0..at { @timeline.chords[earlier].node != timed.node }
   }
+  // What `expand` promises of the tree is true after each rule.
   claim starts_with_anchors(@tree.nodes, @timeline.outline)
   claim has_true_causes(@tree.nodes, @timeline.outline, @rules)
   claim has_true_parents(@tree.nodes)
   claim shares_out_time(@tree.nodes)
+  claim brings_in_no_clash(@tree.nodes, @timeline.outline.melody)
 
 pub fn run(outline: Outline, rules: [Rule], options: Options) -> Progression fails OutlineError {
   claim succeeds == outline.is_playable(options.min_length)
@@ -85,6 +87,8 @@ pub fn run(outline: Outline, rules: [Rule], options: Options) -> Progression fai
   claim if succeeds {
     has_true_parents(result.tree.nodes) and shares_out_time(result.tree.nodes)
   }
+
+  claim if succeeds { brings_in_no_clash(result.tree.nodes, outline.melody) }
 
   timeline = Timeline.new(outline, options.min_length)
   tree = plant_anchors(timeline.chords, outline.scale)

@@ -33,6 +33,13 @@ test "an anchor that clashes may still be divided" {
   expect timeline.replace(1, [piece("C", 4, 10), piece("Am", 10, 12)])
 }
 
+test "an anchor that clashes isn't brought back once it has been replaced" {
+  var timeline = sample()
+  expect timeline.replace(1, [piece("G7", 4, 8), piece("C", 8, 12)])
+  expect not timeline.replace(1, [piece("C", 4, 6), piece("G7", 6, 8)])
+  expect timeline.replace(1, [piece("G7", 4, 6), piece("C", 6, 8)])
+}
+
 test "a change that would break a promise is refused" {
   (first, second) = each(
     (piece("G7", 4, 7), piece("C", 8, 12)),  // A gap.
