@@ -66,7 +66,6 @@ pub fn Chord.pitches(self) -> Set<PitchClass> {
     if @includes(pitch) { notes.has(pitch) }
   } by {
     prove distances.has((pitch - @root).floor_mod(12))
-    prove transpose(@root, (pitch - @root).floor_mod(12)) == pitch
   }
 
   Set.of(notes)

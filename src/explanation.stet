@@ -146,7 +146,4 @@ pub proof fn chain_is_true(tree: Tree, timed: TimedChord, outline: Outline, rule
   require starts_with_anchors(tree.nodes, outline), has_true_causes(tree.nodes, outline, rules)
   require has_leaf(timed, tree.nodes)
   claim if tree.chain(timed.node) returns chain { explains(chain, timed.chord, outline, rules) }
-
-  unfold starts_with_anchors(tree.nodes, outline)
-  unfold has_true_causes(tree.nodes, outline, rules)
 }

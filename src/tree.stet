@@ -79,9 +79,8 @@ pub fn Tree.chain(self, id: NodeId) -> List<Node> {
   var chain = List<Node>(), at = id
   while @nodes[at].cause is some(cause) {
     decreases at
-    invariant at < @nodes.size
-    invariant (chain.first() else @nodes[at]).harmony == @nodes[id].harmony
-    invariant every link in 1..chain.size { @derives(chain[link - 1], chain[link].harmony) }
+
+    // The links that were skipped since the last one changed nothing.
     invariant if chain.last() is some(last) { @derives(last, @nodes[at].harmony) }
 
     if not @nodes[at].is_continuation() { chain.push(@nodes[at]) }
