@@ -93,13 +93,30 @@ The chord that a rule is applied to is its *target*. `degrees` and `qualities` l
 These hold for every outline, set of rules and seed:
 - The chords follow one another with no gap or overlap, and their durations add up exactly to the outline's length.
 - Each anchor chord sounds on each of its marks.
-- No chord clashes with an accented note that sounds during it, unless it's an anchor's own chord in that anchor's time. Which notes a row of the table forbids is only tested.
+- No chord clashes with an accented note that sounds during it, by any row of your table and in any octave. The exception is an anchor's own chord in that anchor's time, which a rule may keep, but never brings back where it would clash.
 - No chord is shorter than `min_length`.
 - There are no more chords than `busyness`, unless the anchors alone are more, and `shortfall` is exactly how many are missing.
 - `expand` ends. It fails just when an anchor is shorter than `min_length`, a mark is outside its anchor, or the outline is longer than 2^56 ticks.
+- Each chord's node is a leaf of the tree, with that chord and that span, and every leaf is played.
+- The tree starts with your anchors. A node's children fill its time exactly, and each was made from it, or prepares the chord that starts where it ends.
+- Each chord's `chain` starts with one of your anchor chords and ends with that chord. Every link after the first names one of your rules, whose `qualities` and `degrees` allow the link before it, and one of whose parts builds this link's chord and key from that one. Which chord a part builds, and which degree a root is on, are only tested.
+
+For every chord, `pitches` and `voicing` have all of its notes and no others. A voicing starts on the first root at or above `lowest`, and rises within an octave.
 
 ## What's only tested
-On examples and generated inputs: that each rule builds the right chords and rhythm, that the tree and the chains are true, that later rules don't undo a preparation, that there's a shortfall only when no rule fits, and that `expand` doesn't panic. Indexes and arithmetic that aren't proved safe are checked at run time.
+On examples:
+- Which chord and key each kind of part builds, and what each preset does.
+- Reading and spelling chords and scales, and the text that `explain` and `tree_text` write.
+- That weights and `substitution_percent` give the right odds, and that each new chord gets its chance of substitution.
+
+On generated outlines and rules too, by an audit that replays each expansion a rule at a time:
+- That a rule's chords are all there, in order, and cut at the nearest ticks on the grid.
+- That there's a shortfall only when no rule fits, and that the longest chord is divided first.
+- That a substitution never adds a repeat, and a division does so only as a last resort.
+- That later rules don't undo a preparation, even once it has been substituted.
+- That the same seed gives the same progression, and that `expand` doesn't panic.
+
+Indexes and arithmetic that aren't proved safe are checked at run time.
 
 ## Speed
 32 bars take a few milliseconds, and an hour of music (7,200 chords and as many notes) takes under a second. The time grows with the number of chords times the number of notes, so expand anything much longer in sections.
