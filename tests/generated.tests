@@ -1,4 +1,7 @@
-import elaborate { Anchor, Clash, Degree, Length, Melody, Note, Options, Outline, Rule, Scale }
+import elaborate {
+  Anchor, Borrowing, Clash, Intervals, Melody, Note, Options, Outline, Part, Root, Rule, Scale,
+  Share, Tones,
+}
 import random
 import ../modes
 import ../presets
@@ -36,20 +39,54 @@ fn draw_clash(edit rng: random.Rng) -> Clash {
   }
 }
 
-test "likely outlines keep every rule" {
-  seed = each(0..400)
-  var rng = random.new(seed)
-  outline = draw_outline(edit rng)
-  rules = rng.sample(presets.diatonic + presets.jazz + [presets.from_minor], rng.between(1, 12))
-  options = Options {
+fn draw_options(edit rng: random.Rng, seed: Int) -> Options {
+  Options {
     busyness: rng.below(40),
     min_length: rng.between(1, 3),
     grid: rng.between(1, 3),
     substitution_percent: rng.between(0, 100),
     seed,
   }
+}
 
-  audit(outline, rules, options)
+test "likely outlines keep every rule" {
+  seed = each(0..400)
+  var rng = random.new(seed)
+  outline = draw_outline(edit rng)
+  rules = rng.sample(presets.diatonic + presets.jazz + [presets.from_minor], rng.between(1, 12))
+  audit(outline, rules, draw_options(edit rng, seed))
+}
+
+fn draw_intervals(edit rng: random.Rng) -> Intervals {
+  Intervals.of(List.filled_by(rng.below(16), _ => rng.below(12)))
+}
+
+// Many of these build the target's own chord, in its own key or in another.
+fn draw_part(edit rng: random.Rng) -> Part {
+  mode = if rng.chance(0.7) { modes.minor } else { draw_intervals(edit rng) }
+  roots: List<Root> = [:semitones(0), :semitones(rng.between(-12, 12)), :steps(rng.between(-7, 7))]
+  tones: List<Tones> = [:same, :same, :triad, :seventh, :quality(draw_intervals(edit rng))]
+  keys: List<Borrowing> = [:same, :same, :home, :parallel(mode), :of_target, :on_target(mode)]
+  share = Share(rng.between(1, 3))
+  if rng.chance(0.3) { return Part { share } }
+  Part { root: roots[rng.below(3)], tones: tones[rng.below(5)], key: keys[rng.below(6)], share }
+}
+
+test "a user's own rules and scales keep every rule, under a melody" {
+  seed = each(0..400)
+  var rng = random.new(seed)
+  var outline = draw_outline(edit rng)
+  if rng.chance(0.3) { outline.scale.mode = draw_intervals(edit rng) }
+
+  rules = List.filled_by(rng.between(1, 8), index => Rule {
+    name: "rule {index}",
+    action: if rng.chance(0.4) { :precede } else { :replace },
+    parts: List.filled_by(rng.between(1, 3), _ => draw_part(edit rng)),
+    kept_share: Share(rng.between(1, 3)),
+    weight: u32(rng.below(4)),
+  })
+
+  audit(outline, rules, draw_options(edit rng, seed))
 }
 
 // The busyness is small only because time and memory grow with it.
