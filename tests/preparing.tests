@@ -112,3 +112,15 @@ test "a chord that no rule fitted gets another turn when the next chord changes"
   outline = in_c([anchor("F", 8), anchor("C", 4, marks: [3])])
   expect outcomes(outline, [delay, to_sixth], busyness(4)) == ["F:4 Em:4 Am:2 C:2"]
 }
+
+test "part of an anchor that clashes isn't passed off as a preparation" {
+  // C is a semitone above the third of G7.
+  melody = Melody {
+    notes: [Note { pitch: 72, start: 2, length: 2, is_accented: true }],
+    clashes: [:above_any_tone(1)],
+  }
+
+  outline = Outline { ..in_c([anchor("G7", 4), anchor("C", 1)]), melody }
+  dominant = Rule { ..fifth_above, parts: [Part { root: :steps(4), tones: :seventh }] }
+  expect outcomes(outline, [dominant], busyness(3)) == ["G7:4 C:1"]
+}

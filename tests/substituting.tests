@@ -106,3 +106,18 @@ test "a substitution may trade one repeat for another" {
   outline = in_c([anchor("G7", 4), anchor("G7", 4, marks: []), anchor("Db7", 4)])
   expect outcomes(outline, [tritone], always_substitute(3)) == ["G7:4 Db7:4 Db7:4"]
 }
+
+test "a chord from a borrowed key is rejected if it clashes, even where the anchor was the same" {
+  // B is a semitone above the seventh of C7, which is built on the tonic of C mixolydian too.
+  start = each(0, 2)
+  melody = Melody {
+    notes: [Note { pitch: 71, start, length: 2, is_accented: true }],
+    clashes: [:above_any_tone(1)],
+  }
+
+  borrowed = Part { tones: :seventh, key: :parallel(modes.mixolydian) }
+  borrow = Rule { name: "borrow", action: :replace, parts: [Part {}, borrowed] }
+  outline = Outline { ..in_c([anchor("C7", 4)]), melody }
+  expect outcomes(outline, [borrow], always_substitute(2))
+    == [if start == 0 { "C7:2 C7:2" } else { "C7:4" }]
+}
