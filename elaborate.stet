@@ -84,7 +84,7 @@ pub fn expand(outline: Outline, rules: [Rule], options: Options) -> Progression 
     every timed in result.chords { timeline.respects(timed, outline) }
   }
 
-  // Even that one is only kept, and never brought in by a rule where it would clash.
+  // Even that one is only kept. No chord that's credited to a rule clashes.
   claim if succeeds {
     explanation.brings_in_no_clash(result.tree.nodes, outline.melody)
   }

@@ -103,16 +103,14 @@ pub spec fn shares_out_time(nodes: [Node]) -> Bool {
   }
 }
 
-// A rule may keep the chord whose time it divides, but any other has to suit the melody. That
-// includes an anchor's chord, if a rule brings it back.
+// Each chord that the tree calls a preparation or a replacement suits the melody, even if it's the
+// same as the chord whose time it took.
 pub spec fn brings_in_no_clash(nodes: [Node], melody: Melody) -> Bool {
   opaque
 
-  every parent in nodes {
-    every id in parent.children {
-      nodes.get(id) is some(child)
-        and (child.harmony.chord == parent.harmony.chord
-          or melody.suits(child.harmony.chord, child.span))
+  every node in nodes {
+    if node.cause is some(cause) and cause.role != :continues {
+      melody.suits(node.harmony.chord, node.span)
     }
   }
 }

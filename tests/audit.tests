@@ -80,6 +80,7 @@ fn Audit.check_tree(self) {
     expect nodes[timed.node].span == timed.span and nodes[timed.node].children.is_empty()
     chain = @result.chain(timed)
     expect roots.has(chain[0]) and chain[chain.size - 1].harmony.chord == timed.chord
+    expect chain.size == 1 or not @clashes(timed.chord, timed.span)
     for link in 1..chain.size {
       cause = chain[link].cause else panic("only the first link is an anchor")
       built = @rule_named(cause.rule).build(chain[link - 1].harmony, @outline.scale) else []
@@ -105,7 +106,7 @@ fn Audit.check_children(self, id: NodeId) {
   expect target == id or nodes[target].span.start == parent.span.end
   expect @rewritten(rule, id, target) == children.map(child => (child.harmony.chord, child.span))
   for child in children {
-    expect child.harmony.chord == parent.harmony.chord
+    expect (child.is_continuation() and child.harmony == parent.harmony)
       or not @clashes(child.harmony.chord, child.span)
   }
 }
@@ -197,17 +198,21 @@ fn Audit.division(self, stage: Stage, at: Size, rule: Rule, target: NodeId) -> L
   if rule.weight == 0 or not 1 <= pieces.size - 1 <= room { return none }
 
   harmony = stage.node_at(at).harmony
-  if rule.action == :replace
-      and not stage.may_replace(at, try rule.build(harmony, @outline.scale)) {
-    return none
+  built = try rule.build(stage.nodes[target].harmony, @outline.scale)
+  if rule.action == :replace and not stage.may_replace(at, built) { return none }
+
+  for index, (chord, span) in pieces {
+    is_kept = match rule.action {
+      :precede => index == if target == stage.playing[at] { built.size } else { 0 }
+      :replace => built[index] == harmony
+    }
+
+    if span.length() < @options.min_length { return none }
+    if not is_kept and @clashes(chord, span) { return none }
+    if chord != harmony.chord and @marks().any(mark => span.has(mark.0)) { return none }
   }
 
-  fits = pieces.all(((chord, span)) => {
-    is_free = not @clashes(chord, span) and not @marks().any(mark => span.has(mark.0))
-    span.length() >= @options.min_length and (chord == harmony.chord or is_free)
-  })
-
-  if fits { pieces.map(piece => piece.0) } else { none }
+  pieces.map(piece => piece.0)
 }
 
 fn Stage.node_at(self, at: Size) -> read Node { @nodes[@playing[at]] }
