@@ -2,7 +2,7 @@
 ## Open questions
 - **What is busyness?** It's taken to be the number of chords in the whole progression. If the rules run out first, the sparser progression is returned with its `shortfall`, since a game would rather play that than nothing.
 - **Whose time does a preparation take?** An anchor that's marked on its first beat can't give up the start of its own time. So a preparation takes either the start of its chord's time, or the end of the previous chord's.
-- **Does the clash table judge only one-for-one substitutions?** It's taken to judge every chord that a rule brings in. An anchor is the user's own choice, and stays even if it clashes. A rule that builds the very chord whose time it takes brings nothing in, so that chord isn't judged.
+- **Does the clash table judge only one-for-one substitutions?** It's taken to judge every preparation and replacement, even one that's the same as the chord whose time it takes. An anchor is the user's own choice, and stays even if it clashes.
 
 ## Rules that must always hold
 1. My progression is exactly as long as my outline, with no gap and no overlap.

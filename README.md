@@ -93,7 +93,7 @@ The chord that a rule is applied to is its *target*. `degrees` and `qualities` l
 These hold for every outline, set of rules and seed:
 - The chords follow one another with no gap or overlap, and their durations add up exactly to the outline's length.
 - Each anchor chord sounds on each of its marks.
-- No chord clashes with an accented note that sounds during it, by any row of your table and in any octave. The exception is an anchor's own chord in that anchor's time, which a rule may keep, but never brings back where it would clash.
+- No chord clashes with an accented note that sounds during it, by any row of your table and in any octave. The exception is an anchor's own chord in that anchor's time, which a rule may keep. No node that the tree calls a preparation or a replacement clashes, even if it's that same chord.
 - No chord is shorter than `min_length`.
 - There are no more chords than `busyness`, unless the anchors alone are more, and `shortfall` is exactly how many are missing.
 - `expand` ends. It fails just when an anchor is shorter than `min_length`, a mark is outside its anchor, or the outline is longer than 2^56 ticks.

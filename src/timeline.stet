@@ -4,7 +4,7 @@
 import ./chord { Chord }
 import ./outline { Outline, OutlineError, boundaries_of }
 import ./span { Length, Span, Tick }
-import ./tree { NodeId }
+import ./tree { Node, NodeId }
 
 pub data TimedChord {
   span: Span,
@@ -70,26 +70,43 @@ pub fn Timeline.new(outline: Outline, min_length: Length) -> Timeline fails Outl
   Timeline { outline, min_length, chords, boundaries }
 }
 
-// Puts the pieces in place of the chord at this position, or returns false and changes nothing.
-pub fn Timeline.replace(edit self, at: Size, pieces: [TimedChord]) -> Bool {
+// Puts the children in place of the chord at this position, or returns false and changes nothing.
+// Their ids in the tree count up from `first`.
+pub fn Timeline.replace(edit self, at: Size, children: [Node], first: NodeId) -> Bool {
   require at < @chords.size
+  spec before = old @chords
+
   claim identical(@outline, old @outline) and @min_length == old @min_length
   claim @chords
-    == if result { (old @chords)[..at] + pieces + (old @chords)[at + 1..] } else { old @chords }
+    == if result {
+      before[..at] + timed_chords(children, before[at].anchor, first) + before[at + 1..]
+    } else {
+      before
+    }
 
-  // Not even an anchor's chord is brought back where it would clash.
+  // Only what's kept of the old chord may clash.
   claim if result {
-    every piece in pieces {
-      piece.chord == (old @chords)[at].chord or @outline.melody.suits(piece.chord, piece.span)
+    every child in children {
+      keeps(child, before[at]) or @outline.melody.suits(child.harmony.chord, child.span)
     }
   }
 
   replaced = @chords[at]
+  pieces = timed_chords(children, replaced.anchor, first)
   if not fills(pieces, replaced.span) { return false }
-  if not pieces.all(piece => @allows(piece, replaced)) { return false }
+  if not children.all(child => @allows(child, replaced)) { return false }
 
   @chords.replace_range(at, at + 1, pieces)
   true
+}
+
+fn timed_chords(nodes: [Node], anchor: Size, first: NodeId) -> List<TimedChord> {
+  List.filled_by(nodes.size, index => TimedChord {
+    span: nodes[index].span,
+    chord: nodes[index].harmony.chord,
+    anchor,
+    node: first + index,
+  })
 }
 
 fn fills(pieces: [TimedChord], span: Span) -> Bool {
@@ -104,15 +121,22 @@ fn fills(pieces: [TimedChord], span: Span) -> Bool {
   reached == span.end
 }
 
-fn Timeline.allows(self, piece: TimedChord, replaced: TimedChord) -> Bool {
-  claim if result { piece.span.length() >= @min_length }
-  claim if result and respects(replaced, @outline) { respects(piece, @outline) }
+// A preparation or a replacement is a new chord, even if it happens to have the same notes.
+fn keeps(child: Node, replaced: TimedChord) -> Bool {
+  child.is_continuation() and child.harmony.chord == replaced.chord
+}
 
-  if piece.anchor != replaced.anchor or not replaced.span.contains(piece.span) { return false }
-  if piece.span.length() < @min_length { return false }
-  if piece.chord == replaced.chord { return true }
+fn Timeline.allows(self, child: Node, replaced: TimedChord) -> Bool {
+  claim if result { child.span.length() >= @min_length }
+  claim if result and respects(replaced, @outline) {
+    respects(TimedChord { ..replaced, span: child.span, chord: child.harmony.chord }, @outline)
+  }
 
-  start = @boundaries[piece.anchor]
-  is_marked = @outline.anchors[piece.anchor].marks.any(mark => piece.span.has(start + mark))
-  not is_marked and not @outline.melody.clashes_with(piece.chord, piece.span)
+  (chord, span) = (child.harmony.chord, child.span)
+  if not replaced.span.contains(span) or span.length() < @min_length { return false }
+  if keeps(child, replaced) { return true }
+
+  start = @boundaries[replaced.anchor]
+  is_marked = @outline.anchors[replaced.anchor].marks.any(mark => span.has(start + mark))
+  (chord == replaced.chord or not is_marked) and not @outline.melody.clashes_with(chord, span)
 }
