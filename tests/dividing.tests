@@ -74,3 +74,17 @@ test "no anchors make no chords" {
   progression = elaborate.expand(in_c([]), [fall], busyness(4))
   expect progression.chords.is_empty() and progression.shortfall == 4
 }
+
+test "a preparation that fits in two places is chosen no more often for that" {
+  parts: List<Part> = [Part { root: :steps(4), tones: :triad }]
+  prepare = Rule { name: "prepare", action: :precede, parts }
+  outline = in_c([anchor("F", 4, marks: []), anchor("C", 1)])
+  results = List.filled_by(1000, seed => elaborate.expand(outline, [fall, prepare], Options {
+    ..busyness(3),
+    seed,
+  }))
+
+  expect 450 <= results.count(progression => "{progression}" == "F:2 Dm:2 C:1") <= 550
+  expect 200 <= results.count(progression => "{progression}" == "C:2 F:2 C:1") <= 300
+  expect 200 <= results.count(progression => "{progression}" == "F:2 G:2 C:1") <= 300
+}
