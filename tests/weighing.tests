@@ -1,0 +1,47 @@
+import elaborate { Anchor, Options, Outline, Progression, Rule, Scale, Tick }
+import random
+import ../presets
+import ./helpers { in_c }
+
+// Only the first anchor is long enough to divide, and one more chord is wanted.
+fn divide_once(outline: Outline, rules: [Rule], seed: Int) -> Progression {
+  options = Options { busyness: 3, min_length: 1, substitution_percent: 0, seed }
+  elaborate.expand(outline, rules, options)
+}
+
+// A rule that would repeat a chord is a last resort, so it isn't in the draw.
+fn fits(outline: Outline, rule: Rule) -> Bool {
+  [a, b, c] = divide_once(outline, [rule], seed: 0).chords else return false
+  [(a.chord, b.chord), (b.chord, c.chord)].all(
+    ((before, chord)) => chord.root != before.root or not before.pitches().has_all(chord.pitches())
+  )
+}
+
+test "of the rules that fit, each is chosen in proportion to its weight" {
+  var rng = random.new(each(0..20))
+  marks: List<Tick> = each([], [0], [7])
+  scale = Scale.parse("C major")
+  degrees = rng.sample([1, 2, 3, 4, 5, 6], 2)
+  outline = in_c([
+    Anchor { chord: scale.chord_on(degrees[0]), length: 8, marks },
+    Anchor { chord: scale.chord_on(degrees[1]), length: 1 },
+  ])
+
+  rules = rng.sample(presets.pop + [presets.rising_fourth], 7)
+    .map(rule => Rule { ..rule, weight: u32(rng.below(4)) })
+  total = rules.filter(rule => fits(outline, rule)).sum(rule => Int(rule.weight))
+  if total == 0 { return }
+
+  var times = Map<Text, Int>()
+  for seed in 0..1000 {
+    cause = divide_once(outline, rules, seed).tree.nodes[2].cause else panic("a rule made it")
+    times.increment(cause.rule)
+  }
+
+  for rule in rules {
+    expected = if fits(outline, rule) { 1000 * Int(rule.weight) / total } else { 0 }
+
+    // That's nearly four standard deviations.
+    expect ((times.get(rule.name) else 0) - expected).abs() <= 60
+  }
+}
