@@ -19,6 +19,7 @@
 - A chord with the same root as the one before it, and no new note, is a repeat. A division adds a repeat only when no other division fits anywhere, and a substitution never adds one. Ending one repeat while starting another doesn't add one. A repeat counts toward the busyness.
 - Each anchor, and each chord that a division makes, gets one chance of substitution. A substitute gets no other until it's divided.
 - Once a chord has been prepared, it isn't substituted, and a `:replace` rule has to begin with it. A `:replace` rule that divides a preparation has to end with it. More preparations may still come between the two.
+- A preparation that fits both at the start of a chord and at its end, before the next chord, is as likely in either place.
 - A preparation's chain starts at the anchor that it leads toward, even if it took its time from the anchor before. The tree shows whose time it took.
 - A rule doesn't apply if it counts steps from a root that's outside its key, or builds a triad or a seventh on one. `:of_target` needs a chord with a third and a perfect fifth.
 - Parallel keys with the same number of notes match degree for degree, so Am in C major becomes Ab in C minor.

@@ -33,7 +33,7 @@ fn main() {
 ```text
 0 [48, 52, 55] C (anchor)
 4 [55, 58, 62, 65] F (anchor) > Gm7 (two-five, in F major)
-6 [48, 52, 55, 58] F (anchor) > C7 (two-five, in F major)
+6 [54, 58, 61, 64] F (anchor) > C7 (two-five, in F major) > Gb7 (tritone substitute, in F major)
 8 [53, 57, 60] F (anchor)
 12 [50, 53, 57, 60] C (anchor) > Dm7 (two-five)
 14 [55, 59, 62, 65] C (anchor) > G7 (two-five)
@@ -78,7 +78,7 @@ const backdoor: Rule = Rule {
 }
 ```
 
-The chord that a rule is applied to is its *target*. `degrees` and `qualities` limit which chords those can be, and `weight` says how often the rule is chosen.
+The chord that a rule is applied to is its *target*. `degrees` and `qualities` limit which chords those can be, and `weight` says how often the rule is chosen among those that fit.
 - `:precede` puts the parts just before the target, in the start of its time or the end of the previous chord's. The chord that gives up the time keeps `kept_share` shares of it.
 - `:replace` shares all of the target's time among the parts. `Part {}` is the target itself. With one part, the rule is a substitution.
 

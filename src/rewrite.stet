@@ -12,22 +12,17 @@ import ./tree { Cause, Node, NodeId, Role, Tree }
 // either the host or the chord after it.
 pub data Rewrite { rule: read Rule, host: NodeId, target: NodeId }
 
-// It applies one of these rules in the host's time, and only a preparation targets the next chord.
-pub spec fn Rewrite.is_one_of(self, rules: [Rule], host: NodeId, next: NodeId?) -> Bool {
-  rules.has(@rule)
-    and @host == host
-    and (@target == host or (@rule.action == :precede and @target == next))
+// It's in the host's time, and only a preparation targets the next chord.
+pub spec fn Rewrite.is_at(self, host: NodeId, next: NodeId?) -> Bool {
+  @host == host and (@target == host or (@rule.action == :precede and @target == next))
 }
 
-pub fn rewrites_of(rules: [Rule], host: NodeId, next: NodeId?) -> List<Rewrite> {
-  claim every rewrite in result { rewrite.is_one_of(rules, host, next) }
+pub fn rewrites_of(rule: Rule, host: NodeId, next: NodeId?) -> List<Rewrite> {
+  claim every rewrite in result { rewrite.rule == rule and rewrite.is_at(host, next) }
 
-  var rewrites = List<Rewrite>()
-  for rule in rules {
-    rewrites.push(Rewrite { rule, host, target: host })
-    if rule.action == :precede and next is some(target) {
-      rewrites.push(Rewrite { rule, host, target })
-    }
+  var rewrites: List<Rewrite> = [Rewrite { rule, host, target: host }]
+  if rule.action == :precede and next is some(target) {
+    rewrites.push(Rewrite { rule, host, target })
   }
 
   rewrites

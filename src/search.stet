@@ -148,10 +148,8 @@ fn Search.divide(edit self, turn: Turn) {
     or (@room() == (old self).room() and @turns.size == old @turns.size)
 
   at = @position_of(turn.node)
-  room = @room()
-  var rewrites = rewrites_of(@rules, @timeline.chords[at].node, @timeline.chords.get(at + 1)?.node)
-  rewrites.retain(rewrite => 1 <= rewrite.rule.chords_added() <= room)
-  if @apply_one(at, rewrites, turn.may_repeat) is some(made) { @settle(at, at + made) }
+  rules = @rules_adding(fewest: 1, most: @room())
+  if @apply_one(at, rules, turn.may_repeat) is some(made) { @settle(at, at + made) }
 }
 
 // A substitution adds no chord, so busyness can't say when to stop. Each chord gets one chance.
@@ -160,9 +158,7 @@ fn Search.offer_substitution(edit self, at: Size) {
 
   if @rng.below(100) >= @options.substitution_percent { return }
 
-  var rewrites = rewrites_of(@rules, @timeline.chords[at].node, next: none)
-  rewrites.retain(rewrite => rewrite.rule.chords_added() == 0)
-  _ = @apply_one(at, rewrites, may_repeat: false)
+  _ = @apply_one(at, @rules_adding(fewest: 0, most: 0), may_repeat: false)
 }
 
 // Finishes the new chords at the positions `first..end`, and queues them to be divided.
@@ -175,38 +171,59 @@ fn Search.settle(edit self, first: Size, end: Size) {
   for at in max(first - 1, 0)..min(end + 1, @timeline.chords.size) { @queue(at) }
 }
 
-spec fn Search.may_try(self, rewrite: Rewrite, at: Size) -> Bool {
-  host = @timeline.chords.get(at) else return false
-  rewrite.is_one_of(@rules, host.node, @timeline.chords.get(at + 1)?.node)
-}
-
-// Draws rewrites by weight until one fits, and returns how many chords it made.
-fn Search.apply_one(edit self, at: Size, take untried: List<Rewrite>, may_repeat: Bool) -> Size? {
-  proved require every rewrite in untried { @may_try(rewrite, at) }
-  claim @room() == (old self).room() - ((result else 1) - 1)
-  claim if result is some(made) {
-    any rewrite in old untried { made == rewrite.rule.chords_added() + 1 }
+// Returns the indexes of the rules that add this many chords.
+fn Search.rules_adding(self, fewest: Int, most: Int) -> List<Size> {
+  claim every index in result {
+    index < @rules.size and fewest <= @rules[index].chords_added() <= most
   }
 
-  while @rng.weighted(untried.map(rewrite => F64(rewrite.rule.weight))) is some(drawn) {
-    decreases untried.size
-    invariant every left in untried { @may_try(left, at) }
-    invariant every left in untried {
-      any given in old untried { left.rule.chords_added() == given.rule.chords_added() }
+  var found = List<Size>()
+  for index, rule in @rules {
+    if fewest <= rule.chords_added() <= most { found.push(index) }
+  }
+
+  found
+}
+
+// Draws rules by weight until one fits, and returns how many chords it made.
+fn Search.apply_one(edit self, at: Size, take untried: List<Size>, may_repeat: Bool) -> Size? {
+  claim @room() == (old self).room() - ((result else 1) - 1)
+  claim if result is some(made) {
+    any index in old untried { made == @rules[index].chords_added() + 1 }
+  }
+
+  var weights = untried.map(index => F64(@rules[index].weight))
+  while @rng.weighted(weights) is some(drawn) {
+    decreases weights.size
+    invariant every left in untried { (old untried).has(left) }
+
+    _ = weights.swap_remove(drawn)
+    rule = @rules[untried.swap_remove(drawn)]
+    var rewrites = rewrites_of(rule, @timeline.chords[at].node, @timeline.chords.get(at + 1)?.node)
+    @rng.shuffle(edit rewrites)
+    for rewrite in rewrites {
+      if @apply(at, rewrite, may_repeat) { return Size(rule.chords_added() + 1) }
     }
-
-    rewrite = untried.swap_remove(drawn)
-    children = rewrite.children(@tree, @timeline.outline.scale, @options.grid) else continue
-    if not may_repeat and @adds_repeat(at, children) { continue }
-    if not @duties[rewrite.host].allows(rewrite.rule.action, children) { continue }
-    if not @graft(at, children) { continue }
-
-    if rewrite.rule.action == :precede { @duties[rewrite.target].is_awaited = true }
-    @duties.append(@duties[rewrite.host].handed_to(children))
-    return children.size
   }
 
   none
+}
+
+// Returns false, and changes nothing, if the rewrite doesn't fit.
+fn Search.apply(edit self, at: Size, rewrite: Rewrite, may_repeat: Bool) -> Bool {
+  proved require at < @timeline.chords.size and @rules.has(rewrite.rule)
+  proved require rewrite.is_at(@timeline.chords[at].node, @timeline.chords.get(at + 1)?.node)
+  claim @room() == (old self).room() - if result { rewrite.rule.chords_added() } else { 0 }
+  claim result or @timeline.chords == old @timeline.chords
+
+  children = rewrite.children(@tree, @timeline.outline.scale, @options.grid) else return false
+  if not may_repeat and @adds_repeat(at, children) { return false }
+  if not @duties[rewrite.host].allows(rewrite.rule.action, children) { return false }
+  if not @graft(at, children) { return false }
+
+  if rewrite.rule.action == :precede { @duties[rewrite.target].is_awaited = true }
+  @duties.append(@duties[rewrite.host].handed_to(children))
+  true
 }
 
 fn Search.adds_repeat(self, at: Size, children: [Node]) -> Bool {
