@@ -64,3 +64,9 @@ test "steps go round a scale of any size, in both directions" {
 
 expect Scale.parse("C") fails UnknownScale { .. }
 expect Scale.parse("major") fails UnknownScale { .. }
+
+// These have four or five sharps or flats, and none of them needs a Cb or an E#.
+expect chords_of("D# phrygian", 3) == "D#m E F# G#m A#dim B C#m"
+expect chords_of("D# locrian", 3) == "D#dim E F#m G#m A B C#m"
+expect chords_of("A# locrian", 3) == "A#dim B C#m D#m E F# G#m"
+expect chords_of("Gb lydian", 3) == "Gb Ab Bbm Cdim Db Ebm Fm"
