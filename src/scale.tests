@@ -70,3 +70,21 @@ expect chords_of("D# phrygian", 3) == "D#m E F# G#m A#dim B C#m"
 expect chords_of("D# locrian", 3) == "D#dim E F#m G#m A B C#m"
 expect chords_of("A# locrian", 3) == "A#dim B C#m D#m E F# G#m"
 expect chords_of("Gb lydian", 3) == "Gb Ab Bbm Cdim Db Ebm Fm"
+
+test "a scale is written with one root on each letter, unless that takes a name like Cb or E#" {
+  mode = mode_names[each(0..mode_names.size)].1
+  scale = Scale { tonic: each(0..12), mode }
+  roots = List.filled_by(7, place => scale.note(Degree(place + 1)))
+  letters = "ABCDEFG".repeat(2)
+  can_be_spelled = List.filled_by(7, first => letters[first..first + 7]).any(run => {
+    roots.all(root => {
+      letter = run[(scale.degree_of(root) else panic("it's in the scale")) - 1]
+      Spelling.all.any(spelling => pitch_name(root, spelling)[0] == letter)
+    })
+  })
+
+  notes: u8 = each(3, 4)
+  symbols = List.filled_by(7, place => scale.symbol_of(scale.chord_on(Degree(place + 1), notes)))
+  expect symbols[0].starts_with("{scale}".cut(' ').0)
+  if can_be_spelled { expect Set.of(symbols.map(symbol => symbol[0])).size == 7 }
+}
