@@ -66,9 +66,19 @@ fn Scale.signature(self) -> Int {
   @tonic_fifths() - if @mode.has(4) { 0 } else { 3 }
 }
 
-// Major keys are written from D flat to F sharp, and minor keys from E flat to G sharp.
+// Major keys are written from D flat to F sharp, and minor keys from E flat to G sharp. A mode with
+// more flats than those starts on a sharper tonic, so that it needs no more than six. With more
+// sharps, it starts on a flatter one.
 fn Scale.tonic_fifths(self) -> Int {
-  fifths_above_c(@tonic, lowest: if @mode.has(4) { -5 } else { -3 })
+  var lowest = if @mode.has(4) { -5 } else { -3 }
+  if @has_instead(1, of: 2) { lowest += 1 }
+  if @has_instead(6, of: 7) { lowest += 1 }
+  if @has_instead(6, of: 5) { lowest -= 1 }
+  fifths_above_c(@tonic, lowest)
+}
+
+fn Scale.has_instead(self, semitones: Int, of: Int) -> Bool {
+  @mode.has(semitones) and not @mode.has(of)
 }
 
 fn spelling_at(fifths: Int) -> Spelling {
