@@ -109,6 +109,8 @@ On examples:
 - Reading and spelling chords and scales, and the text that `explain` and `tree_text` write.
 - That weights and `substitution_percent` give the right odds, and that each new chord gets its chance of substitution.
 
+On generated scales: that a part counts steps along its key, and stacks every other note for a triad or a seventh. On every named mode and tonic: that the roots are spelled one to a letter where they can be.
+
 On generated outlines and rules too, by an audit that replays each expansion a rule at a time:
 - That a rule's chords are all there, in order, and cut at the nearest ticks on the grid.
 - That there's a shortfall only when no rule fits, and that the longest chord is divided first.

@@ -55,3 +55,32 @@ test "a borrowed key lasts until a part goes home" {
   expect built(fourth, "F", "F major") == "Bb in F major"
   expect built(Part { ..fourth, key: :home }, "F", "F major") == "Bdim in C major"
 }
+
+// Goes up or down a semitone at a time, until it has passed this many of the key's notes.
+fn walk(key: Scale, from: Int, steps: Int) -> Int {
+  var pitch = from
+  for _ in 0..steps.abs() {
+    pitch += steps.sign()
+    while not key.mode.has(pitch - key.tonic) { pitch += steps.sign() }
+  }
+
+  pitch.floor_mod(12)
+}
+
+test "in any scale, a part counts steps along its notes, and stacks every other one" (
+  key: Scale,
+  steps: i8,
+) {
+  (tones, notes) = each((Tones.triad, 3), (Tones.seventh, 4))
+  target = Harmony { chord: Chord { root: each(0..12), quality: qualities.major }, key }
+  made = Part { root: :steps(steps), tones }.build(target, Scale.parse("C major"))
+  expect (made is not none) == key.mode.has(target.chord.root - key.tonic)
+
+  harmony = made else return
+  root = walk(key, target.chord.root, steps)
+  expect harmony.key == key and harmony.chord.root == root
+  expect harmony.chord.pitches().keys().sorted()
+    == Set.of(List.filled_by(notes, level => PitchClass(walk(key, root, 2 * level))))
+      .keys()
+      .sorted()
+}
