@@ -3,6 +3,9 @@
 - **What is busyness?** It's taken to be the number of chords in the whole progression. If the rules run out first, the sparser progression is returned with its `shortfall`, since a game would rather play that than nothing.
 - **Whose time does a preparation take?** An anchor that's marked on its first beat can't give up the start of its own time. So a preparation takes either the start of its chord's time, or the end of the previous chord's.
 - **Does the clash table judge only one-for-one substitutions?** It's taken to judge every preparation and replacement, even one that's the same as the chord whose time it takes. An anchor is the user's own choice, and stays even if it clashes.
+- **Should a cut move to reach the busyness?** It doesn't. Twelve ticks with a minimum of 4 are halved as 6 and 6, so a busyness of 3 falls short for every seed, unless the grid is 4. The alternative is to bend a rule's shares, or to go back and try other rules.
+- **Is all of a prepared chord protected?** It is. If the C of G C is divided as C C, neither half is substituted, and each piece that's kept of a preparation has to go on leading. The alternative is to protect only the two pieces that meet, which allows G C Am.
+- **May a substitution move a repeat?** It may, since repeats are counted net: G7 G7 Db7 can become G7 Db7 Db7. The alternative is to refuse any substitute that repeats a neighbor.
 
 ## Rules that must always hold
 1. My progression is exactly as long as my outline, with no gap and no overlap.
@@ -23,4 +26,5 @@
 - A preparation's chain starts at the anchor that it leads toward, even if it took its time from the anchor before. The tree shows whose time it took.
 - A rule doesn't apply if it counts steps from a root that's outside its key, or builds a triad or a seventh on one. `:of_target` needs a chord with a third and a perfect fifth.
 - Parallel keys with the same number of notes match degree for degree, so Am in C major becomes Ab in C minor.
+- A voicing isn't kept within MIDI's range, so a `lowest` above 105 can give notes above 127.
 - Symbols are spelled for the outline's scale, but never as Cb, E# or a double accidental.

@@ -121,4 +121,4 @@ On generated outlines and rules too, by an audit that replays each expansion a r
 Indexes and arithmetic that aren't proved safe are checked at run time.
 
 ## Speed
-32 bars take a few milliseconds, and an hour of music (7,200 chords and as many notes) takes under a second. The time grows with the number of chords times the number of notes, so expand anything much longer in sections.
+With the presets, 32 bars take about a millisecond, and an hour of music (7,200 chords and as many notes) takes under half a second. Twice the length takes up to four times as long, even with no melody, so expand anything much longer in sections. The time can also grow with the square of the number of rules: 32 bars take up to 10 ms with 100 rules, and 100 ms with 400.

@@ -124,3 +124,14 @@ test "part of an anchor that clashes isn't passed off as a preparation" {
   dominant = Rule { ..fifth_above, parts: [Part { root: :steps(4), tones: :seventh }] }
   expect outcomes(outline, [dominant], busyness(3)) == ["G7:4 C:1"]
 }
+
+test "every piece that's kept of a prepared chord is protected, and not only the first" {
+  to_tonic = Rule { ..fifth_above, degrees: [1] }
+  twice = Rule { name: "twice", action: :replace, parts: [Part {}, Part {}], degrees: [1] }
+  stand_in = Rule { name: "stand in", action: :replace, parts: [third_below], degrees: [1] }
+  rules: List<Rule> = [to_tonic, twice, stand_in]
+  options = Options { ..busyness(4), substitution_percent: 100 }
+
+  expect outcomes(in_c([anchor("F", 2), anchor("C", 2)]), rules, options) == ["F:1 G:1 C:1 C:1"]
+  expect outcomes(in_c([anchor("F", 1), anchor("C", 2)]), rules, options) == ["F:1 C:1 Am:1"]
+}
