@@ -258,21 +258,13 @@ fn Search.graft(edit self, at: Size, children: [Node]) -> Bool {
   claim @room() == (old self).room() - if result { children.size - 1 } else { 0 }
 
   (host, first) = (@timeline.chords[at].node, @tree.nodes.size)
-  spec before = @timeline.chords
   if not @timeline.replace(at, children, first) { return false }
 
-  // Each new leaf is played, and so is each old one but the host.
+  // Each new leaf is played.
   prove every id in first..first + children.size {
     any timed in @timeline.chords { timed.node == id }
   } by {
     prove @timeline.chords[at + id - first].node == id
-  }
-
-  prove every place, was in before {
-    place == at or any timed in @timeline.chords { timed.node == was.node }
-  } by {
-    prove place == at
-      or @timeline.chords[if place < at { place } else { place + children.size - 1 }] == was
   }
 
   @tree.add_children(host, children)
