@@ -218,8 +218,10 @@ fn Audit.division(self, stage: Stage, at: Size, rule: Rule, target: NodeId) -> L
 fn Stage.node_at(self, at: Size) -> read Node { @nodes[@playing[at]] }
 
 fn Stage.adds_repeat(self, at: Size, replacements: [Chord]) -> Bool {
-  chords = @playing.map(id => @nodes[id].harmony.chord)
-  count_repeats(chords[..at] + replacements + chords[at + 1..]) > count_repeats(chords)
+  // Chords that are further away have the same neighbors before and after.
+  first = max(at - 2, 0)
+  near = @playing[first..min(at + 3, @playing.size)].map(id => @nodes[id].harmony.chord)
+  count_repeats(near[..at - first] + replacements + near[at - first + 1..]) > count_repeats(near)
 }
 
 fn count_repeats(chords: [Chord]) -> Int {

@@ -113,6 +113,17 @@ test "any rules keep every rule, even over the longest outline" (rules: List<Rul
   audit(outline, named, Options { busyness: 12, min_length: 1, seed })
 }
 
+// Each division here is a repeat, so the audit checks every other chord at every step.
+test "a long anchor that can only be repeated keeps every rule" {
+  melody = Melody {
+    notes: [Note { pitch: 0, start: 0, length: 1 << 55, is_accented: true }],
+    clashes: [:outside_chord, :above_any_tone(0)],
+  }
+
+  outline = Outline { ..in_c([anchor("C9", 1 << 55)]), melody }
+  audit(outline, presets.pop, Options { busyness: 255, min_length: 1 })
+}
+
 test "an endless busyness stops when the time runs out" {
   outline = in_c([anchor("C", 32), anchor("G", 32)])
   audit(outline, presets.pop, Options { busyness: 1 << 56, min_length: 1 })
