@@ -5,6 +5,7 @@ pub module
 import ./src/chord
 import ./src/explanation
 import ./src/melody
+import ./src/meter
 import ./src/outline as outlines
 import ./src/part
 import ./src/pitch
@@ -32,6 +33,9 @@ pub type Harmony = part.Harmony
 pub type Tick = span.Tick
 pub type Length = span.Length
 pub type Span = span.Span
+pub type Meter = meter.Meter
+pub type Section = meter.Section
+pub type Count = meter.Count
 
 // The outline
 pub type Outline = outlines.Outline
@@ -64,7 +68,8 @@ pub type Role = tree.Role
 // Divides the longest chord by one of the rules, again and again, until there are
 // `options.busyness` chords or no rule fits. The result's `shortfall` says which it was.
 pub fn expand(outline: Outline, rules: [Rule], options: Options) -> Progression fails OutlineError {
-  claim succeeds == outline.is_playable(options.min_length)
+  claim succeeds
+    == (outline.is_playable(options.min_length) and outline.has_playable_meter(options.grid))
   claim terminates
 
   // The chords follow one another, and their durations add up to the outline's length.

@@ -2,6 +2,7 @@
 
 import ./chord { Chord }
 import ./melody { Melody }
+import ./meter { Meter }
 import ./scale { Scale }
 import ./span { Length, Tick }
 
@@ -17,10 +18,19 @@ pub data Outline {
   scale: Scale,
   anchors: List<Anchor>,
   melody: Melody = Melody { notes: [], clashes: [] },
+  meter: Meter? = none,
 }
 
-// Each case holds the index of the anchor that's at fault.
-pub type OutlineError = anchor_too_short(Size) | mark_outside_anchor(Size) | too_long(Size)
+pub type OutlineError =
+  // These hold the index of the anchor that's at fault.
+  | anchor_too_short(Size)
+  | mark_outside_anchor(Size)
+  | too_long(Size)
+  // This holds the index of the meter's section.
+  | beat_off_grid(Size)
+  // A pickup belongs to the first section.
+  | pickup_off_grid
+  | pickup_too_long
 
 pub OutlineError is Shown {
   fn text(self) -> Text {
@@ -28,6 +38,9 @@ pub OutlineError is Shown {
       :anchor_too_short(index) => "anchors[{index}] is shorter than min_length"
       :mark_outside_anchor(index) => "anchors[{index}] has a mark at or after its own end"
       :too_long(index) => "anchors[{index}] ends after the last tick, which is 2^56"
+      :beat_off_grid(index) => "meter.sections[{index}] has a beat that isn't a multiple of grid"
+      :pickup_off_grid => "the pickup to meter.sections[0] isn't a multiple of grid"
+      :pickup_too_long => "the pickup to meter.sections[0] is a whole bar or more"
     }
   }
 }
@@ -66,4 +79,25 @@ pub fn boundaries_of(outline: Outline, min_length: Length) -> List<Tick> fails O
   }
 
   boundaries
+}
+
+pub spec fn Outline.has_playable_meter(self, grid: Length) -> Bool {
+  meter = @meter else return true
+  meter.is_playable(grid)
+}
+
+pub fn check_meter(outline: Outline, grid: Length) fails OutlineError {
+  claim succeeds == outline.has_playable_meter(grid)
+  claim never panics
+
+  meter = outline.meter else return
+  for index, section in meter.sections {
+    if section.beat % grid != 0 { fail :beat_off_grid(index) }
+  }
+
+  if meter.pickup % grid != 0 { fail :pickup_off_grid }
+
+  // This compares beats, since a bar's ticks may be too many even for an i128.
+  first = meter.sections[0]
+  if meter.pickup / first.beat >= first.groups.sum(beats => i128(beats)) { fail :pickup_too_long }
 }

@@ -7,7 +7,7 @@ import ./explanation {
   belongs_under, brings_in_no_clash, has_leaf, has_true_causes, has_true_parents, is_made_by,
   plays_every_leaf, shares_out_time, starts_with_anchors,
 }
-import ./outline { Outline, OutlineError }
+import ./outline { Outline, OutlineError, check_meter }
 import ./part { Harmony }
 import ./progression { Progression }
 import ./rewrite { Rewrite, rewrites_of }
@@ -65,7 +65,8 @@ type Search {
   claim brings_in_no_clash(@tree.nodes, @timeline.outline.melody)
 
 pub fn run(outline: Outline, rules: [Rule], options: Options) -> Progression fails OutlineError {
-  claim succeeds == outline.is_playable(options.min_length)
+  claim succeeds
+    == (outline.is_playable(options.min_length) and outline.has_playable_meter(options.grid))
   claim if succeeds { tiles(result.chords, 0, outline.length()) }
   claim if succeeds {
     every timed in result.chords {
@@ -90,6 +91,7 @@ pub fn run(outline: Outline, rules: [Rule], options: Options) -> Progression fai
 
   claim if succeeds { brings_in_no_clash(result.tree.nodes, outline.melody) }
 
+  check_meter(outline, options.grid)
   timeline = Timeline.new(outline, options.min_length)
   tree = plant_anchors(timeline.chords, outline.scale)
   duties = List.filled(tree.nodes.size, Duty {})

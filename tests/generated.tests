@@ -1,6 +1,6 @@
 import elaborate {
-  Anchor, Borrowing, Clash, Intervals, Melody, Note, Options, Outline, Part, Root, Rule, Scale,
-  Share, Tones,
+  Anchor, Borrowing, Clash, Intervals, Melody, Meter, Note, Options, Outline, Part, Root, Rule,
+  Scale, Share, Tones,
 }
 import random
 import ../modes
@@ -99,6 +99,23 @@ test "any outline is refused, or keeps every rule" (
     and outline.anchors.all(anchor => anchor.length >= options.min_length)
     and outline.anchors.all(anchor => anchor.marks.all(mark => mark < anchor.length))
 
+  // Each outline is tried without its meter too, since many meters are refused.
+  if outline.meter is some(meter) {
+    check_outline(outline, options, busyness, is_playable and fits_grid(meter, options.grid))
+  }
+
+  check_outline(Outline { ..outline, meter: none }, options, busyness, is_playable)
+}
+
+fn fits_grid(meter: Meter, grid: Int) -> Bool {
+  first = meter.sections[0]
+  bar_length = first.groups.sum(beats => i128(beats)).checked_mul(first.beat)
+  meter.sections.all(section => section.beat % grid == 0)
+    and meter.pickup % grid == 0
+    and meter.pickup < (bar_length else i128.max_value())
+}
+
+fn check_outline(outline: Outline, options: Options, busyness: u8, is_playable: Bool) {
   if is_playable {
     audit(outline, presets.pop, Options { ..options, busyness })
   } else {
