@@ -12,11 +12,14 @@ import ./src/pitch
 import ./src/progression
 import ./src/promises
 import ./src/rule
+import ./src/ruler
 import ./src/scale
 import ./src/search
 import ./src/span
 import ./src/timeline
 import ./src/tree
+
+pub type Ruler = ruler.Ruler
 
 // Pitch
 pub type PitchClass = pitch.PitchClass
@@ -59,6 +62,7 @@ pub type Percent = search.Percent
 // The result
 pub type Progression = progression.Progression
 pub type TimedChord = timeline.TimedChord
+pub type Position = ruler.Position
 pub type Tree = tree.Tree
 pub type Node = tree.Node
 pub type NodeId = tree.NodeId

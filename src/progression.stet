@@ -1,5 +1,6 @@
 // What an expansion returns, and how it reads as text.
 
+import ./ruler { Position, Ruler }
 import ./scale { Scale }
 import ./timeline { TimedChord }
 import ./tree { Node, NodeId, Tree }
@@ -11,6 +12,8 @@ pub data Progression {
   tree: Tree,
   // How many chords it's short of the busyness, because no rule fitted any more.
   shortfall: Size,
+  // The outline's meter, in the form that finds a chord's position.
+  ruler: Ruler? = none,
 }
 
 // Writes each chord with its length, as in "C:4 G7:2 C:2".
@@ -18,6 +21,11 @@ pub Progression is Shown {
   fn text(self) -> Text {
     @chords.map(timed => "{@scale.symbol_of(timed.chord)}:{timed.span.length()}").join(" ")
   }
+}
+
+// Returns where a chord starts, or none if the outline had no meter.
+pub fn Progression.position(self, timed: TimedChord) -> Position? {
+  @ruler?.position(timed.span.start)
 }
 
 // Returns the anchor behind one of this progression's chords, and then each chord that a rule made

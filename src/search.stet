@@ -100,7 +100,13 @@ pub fn run(outline: Outline, rules: [Rule], options: Options) -> Progression fai
   search.divide_until_busy()
 
   shortfall = Size(max(options.busyness - search.timeline.chords.size, 0))
-  Progression { scale: outline.scale, chords: search.timeline.chords, tree: search.tree, shortfall }
+  Progression {
+    scale: outline.scale,
+    chords: search.timeline.chords,
+    tree: search.tree,
+    shortfall,
+    ruler: search.timeline.ruler,
+  }
 }
 
 fn plant_anchors(anchors: [TimedChord], key: Scale) -> Tree {

@@ -3,6 +3,7 @@
 
 import ./chord { Chord }
 import ./outline { Outline, OutlineError, boundaries_of }
+import ./ruler { Ruler }
 import ./span { Length, Span, Tick }
 import ./tree { Node, NodeId }
 
@@ -41,6 +42,7 @@ pub spec fn respects(timed: TimedChord, outline: Outline) -> Bool {
 pub type Timeline {
   pub readonly outline: Outline,
   pub readonly min_length: Length,
+  pub readonly ruler: Ruler?,
   pub readonly chords: List<TimedChord>,
   boundaries: List<Tick>,
 }
@@ -67,7 +69,8 @@ pub fn Timeline.new(outline: Outline, min_length: Length) -> Timeline fails Outl
     node: anchor,
   })
 
-  Timeline { outline, min_length, chords, boundaries }
+  ruler = outline.meter.map(meter => Ruler.new(meter))
+  Timeline { outline, min_length, ruler, chords, boundaries }
 }
 
 // Puts the children in place of the chord at this position, or returns false and changes nothing.
