@@ -4,6 +4,7 @@ import ./ruler { Position, Ruler }
 import ./scale { Scale }
 import ./timeline { TimedChord }
 import ./tree { Node, NodeId, Tree }
+import ./span { Tick }
 
 pub data Progression {
   scale: Scale,
@@ -26,6 +27,31 @@ pub Progression is Shown {
 // Returns where a chord starts, or none if the outline had no meter.
 pub fn Progression.position(self, timed: TimedChord) -> Position? {
   @ruler?.position(timed.span.start)
+}
+
+// Writes a cell for each beat, as in "| C . . . | F . G7 . |". Returns none if the outline had no
+// meter.
+pub fn Progression.chart(self) -> Text? {
+  ruler = try @ruler
+  end = @chords.last()?.span.end else return ""
+
+  var chart = "", tick: Tick = 0, unwritten = @chords[..]
+  while tick < end {
+    decreases end - tick
+
+    if tick == 0 or ruler.position(tick).beat == 1 { chart.add("| ") }
+    tick = ruler.next_beat(tick) else end
+    starting = unwritten.partition_point(timed => timed.span.start < tick)
+    chart.add("{@cell(unwritten[..starting])} ")
+    unwritten = unwritten[starting..]
+  }
+
+  chart + "|"
+}
+
+fn Progression.cell(self, chords: [TimedChord]) -> Text {
+  if chords.is_empty() { return "." }
+  chords.map(timed => @scale.symbol_of(timed.chord)).join(",")
 }
 
 // Returns the anchor behind one of this progression's chords, and then each chord that a rule made

@@ -71,3 +71,9 @@ internal fn Ruler.position(self, tick: Tick) -> Position {
     ticks: (tick - stretch.start).floor_mod(stretch.beat),
   }
 }
+
+// Returns the first beat after this tick, or none if that would be after the last tick.
+internal fn Ruler.next_beat(self, tick: Tick) -> Tick? {
+  stretch = @stretch_at(tick)
+  stretch.tick_of(stretch.beats_to(tick) + 1)
+}

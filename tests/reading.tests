@@ -1,4 +1,4 @@
-import elaborate { Meter, Outline, Position, Progression, Section }
+import elaborate { Meter, Outline, Position, Progression, Scale, Section }
 import random
 import ./counting { count_out, draw_meter }
 import ./helpers { anchor, bars_of, busyness, in_c, in_meter }
@@ -33,9 +33,48 @@ test "positions are exact, however large the meter's numbers" {
   ]
 }
 
-test "without a meter there's no position" {
+test "without a meter there's no position and no chart" {
   progression = as_written(in_c([anchor("C", 4)]))
   expect progression.position(progression.chords[0]) is none
+  expect progression.chart() is none and as_written(in_c([])).chart() is none
+}
+
+test "a chart has a cell for each beat" {
+  outline = in_meter(bars_of([2, 2]), [anchor("C", 4), anchor("F", 2), anchor("G7", 2)])
+  expect as_written(outline).chart() == "| C . . . | F . G7 . |"
+  expect as_written(Outline { ..outline, anchors: [] }).chart() == ""
+}
+
+test "a beat that's partly inside the outline has a cell, which may list several chords" {
+  anchors = [anchor("A", 1), anchor("D", 3), anchor("F#m", 3), anchor("D", 3)]
+  outline = in_meter(bars_of([3], beat: 4, pickup: 1), anchors)
+  expect as_written(Outline { ..outline, scale: Scale.parse("D major") }).chart()
+    == "| A | D,F#m D . |"
+}
+
+test "a chart may reach the last tick" {
+  meter = bars_of([Int.max_value()], beat: 1 << 56, pickup: 1)
+  expect as_written(in_meter(meter, [anchor("C", 1 << 56)])).chart() == "| C | . |"
+}
+
+test "a chart has each chord in the beat where counting out the bars puts it" {
+  var rng = random.new(each(0..200))
+  meter = draw_meter(edit rng, grid: 1)
+  anchors =
+    List.filled_by(rng.between(1, 12), at => anchor(["C", "F", "G"][at % 3], rng.between(1, 7)))
+  progression = as_written(in_meter(meter, anchors))
+  ticks = count_out(meter, anchors.sum(written => written.length))
+
+  bars = ticks.chunks_by(tick => tick.bar).map(bar => {
+    cells = bar.chunks_by(tick => tick.beat).map(beat => {
+      chords = progression.chords.filter(timed => beat.has(ticks[timed.span.start]))
+      if chords.is_empty() { "." } else { chords.map(timed => "{timed.chord}").join(",") }
+    })
+
+    cells.join(" ")
+  })
+
+  expect progression.chart() == "| {bars.join(" | ")} |"
 }
 
 test "progressions can be compared, meter and all" {
