@@ -20,6 +20,14 @@ pub data Meter {
   pickup: Tick = 0,
 } where sections.size > 0
 
+// A stronger tick has a higher rank.
+pub table Strength | rank: Int {
+  off_beat         | 0
+  beat             | 1
+  group            | 2
+  barline          | 3
+}
+
 pub spec fn Section.beats(self) -> Int { @groups.sum() }
 
 pub spec fn Section.bar_length(self) -> Int { @beats() * @beat }

@@ -40,7 +40,7 @@ pub fn Progression.chart(self) -> Text? {
     decreases end - tick
 
     if tick == 0 or ruler.position(tick).beat == 1 { chart.add("| ") }
-    tick = ruler.next_beat(tick) else end
+    tick = ruler.next(:beat, tick) else end
     starting = unwritten.partition_point(timed => timed.span.start < tick)
     chart.add("{@cell(unwritten[..starting])} ")
     unwritten = unwritten[starting..]

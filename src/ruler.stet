@@ -1,6 +1,6 @@
 // A meter that's laid out along the ticks, so that a tick's place is found without counting bars.
 
-import ./meter { Meter, Section }
+import ./meter { Meter, Section, Strength }
 import ./span { Length, Tick }
 
 // Bars and beats count from 1, and a pickup is in bar 0.
@@ -72,8 +72,43 @@ internal fn Ruler.position(self, tick: Tick) -> Position {
   }
 }
 
-// Returns the first beat after this tick, or none if that would be after the last tick.
-internal fn Ruler.next_beat(self, tick: Tick) -> Tick? {
-  stretch = @stretch_at(tick)
-  stretch.tick_of(stretch.beats_to(tick) + 1)
+// Returns the beats on which the bar, the group or the beat that holds this beat starts and ends.
+fn Stretch.around(self, beats: i128, strength: Strength) -> (i128, i128) {
+  in_bar = beats.floor_mod(@beats_per_bar())
+  barline = beats - in_bar
+  match strength {
+    :barline => (barline, barline + @beats_per_bar())
+    :group => {
+      next = @boundaries.partition_point(boundary => boundary <= in_bar)
+      (barline + @boundaries[next - 1], barline + @boundaries[next])
+    }
+    :beat | :off_beat => (beats, beats + 1)
+  }
 }
+
+// Returns the latest tick that's at least this strong, up to and including this one.
+internal fn Ruler.latest(self, strength: Strength, tick: Tick) -> Tick? {
+  if strength == :off_beat { return tick }
+
+  stretch = @stretch_at(tick)
+  stretch.tick_of(stretch.around(stretch.beats_to(tick), strength).0)
+}
+
+// Returns the first tick after this one that's at least this strong.
+internal fn Ruler.next(self, strength: Strength, tick: Tick) -> Tick? {
+  if strength == :off_beat { return Tick.of(tick + 1) }
+
+  stretch = @stretch_at(tick)
+  stretch.tick_of(stretch.around(stretch.beats_to(tick), strength).1)
+}
+
+// Returns the greatest strength among the ticks `first..=last`.
+internal fn Ruler.strongest(self, first: Tick, last: Tick) -> Strength {
+  for strength in [Strength.barline, :group, :beat] {
+    if @latest(strength, last) is some(tick) and tick >= first { return strength }
+  }
+
+  :off_beat
+}
+
+internal fn Ruler.strength(self, tick: Tick) -> Strength { @strongest(tick, tick) }
