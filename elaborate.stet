@@ -19,6 +19,8 @@ import ./src/span
 import ./src/timeline
 import ./src/tree
 
+pub type Strength = meter.Strength
+
 pub type Ruler = ruler.Ruler
 
 // Pitch
@@ -86,6 +88,11 @@ pub fn expand(outline: Outline, rules: [Rule], options: Options) -> Progression 
     every index in 0..outline.anchors.size {
       promises.sounds_on_marks(result.chords, outline, index)
     }
+  }
+
+  // With a meter, only a chord that starts with an anchor can hold across a stronger tick.
+  claim if succeeds {
+    every timed in result.chords { timeline.follows_meter(timed, outline) }
   }
 
   // Only an anchor's own chord, in its own time, can clash with the melody.

@@ -1,6 +1,6 @@
 // The user's meter, which says where the bars, groups and beats fall.
 
-import ./span { Length, Tick }
+import ./span { Length, Span, Tick }
 
 pub type Count = Int where it >= 1
 
@@ -37,4 +37,31 @@ pub spec fn Meter.is_playable(self, grid: Length) -> Bool {
   @pickup % grid == 0
     and @pickup < @sections[0].bar_length()
     and every section in @sections { section.beat % grid == 0 }
+}
+
+// The strength of the tick that's this far after one of the section's barlines, or before one.
+pub spec fn Section.strength(self, offset: Int) -> Strength {
+  if offset.floor_mod(@beat) != 0 { return :off_beat }
+
+  in_bar = offset.floor_div(@beat).floor_mod(@beats())
+  if in_bar == 0 { return :barline }
+  if any count in 0..@groups.size { @groups[..count].sum() == in_bar } { :group } else { :beat }
+}
+
+// The tick of a section's first barline.
+pub spec fn Meter.start_of(self, index: Int) -> Int {
+  require 0 <= index <= @sections.size
+
+  @pickup + @sections[..index].sum(section => section.bars * section.bar_length())
+}
+
+// A tick is in the last section that has started. A pickup is in the first.
+pub spec fn Meter.strength(self, tick: Int) -> Strength {
+  index = range_list(0, @sections.size).find_last_where(each => @start_of(each) <= tick) else 0
+  @sections[index].strength(tick - @start_of(index))
+}
+
+// The span holds across no tick that's stronger than the one it starts on.
+pub spec fn Meter.suits(self, span: Span) -> Bool {
+  every tick in span.start..span.end { @strength(tick).rank <= @strength(span.start).rank }
 }

@@ -1,7 +1,7 @@
 // A meter that's laid out along the ticks, so that a tick's place is found without counting bars.
 
 import ./meter { Meter, Section, Strength }
-import ./span { Length, Tick }
+import ./span { Length, Span, Tick }
 
 // Bars and beats count from 1, and a pickup is in bar 0.
 pub data Position {
@@ -112,3 +112,9 @@ internal fn Ruler.strongest(self, first: Tick, last: Tick) -> Strength {
 }
 
 internal fn Ruler.strength(self, tick: Tick) -> Strength { @strongest(tick, tick) }
+
+internal fn Ruler.holds_across_stronger(self, span: Span) -> Bool {
+  require span.start < span.end
+
+  @strongest(span.start, span.end - 1).rank > @strength(span.start).rank
+}

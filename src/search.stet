@@ -14,7 +14,7 @@ import ./rewrite { Rewrite, rewrites_of }
 import ./rule { Rule }
 import ./scale { Scale }
 import ./span { Length }
-import ./timeline { TimedChord, Timeline, respects, tiles }
+import ./timeline { TimedChord, Timeline, follows_meter, respects, tiles }
 import ./tree { Node, NodeId, Tree }
 
 pub type Percent = Int where 0 <= it <= 100
@@ -70,7 +70,9 @@ pub fn run(outline: Outline, rules: [Rule], options: Options) -> Progression fai
   claim if succeeds { tiles(result.chords, 0, outline.length()) }
   claim if succeeds {
     every timed in result.chords {
-      timed.span.length() >= options.min_length and respects(timed, outline)
+      timed.span.length() >= options.min_length
+        and respects(timed, outline)
+        and follows_meter(timed, outline)
     }
   }
 

@@ -1,5 +1,6 @@
 // The chords as they stand. The search may propose any change, and this module decides whether it's
-// allowed, so none of the promises about time, anchors and the melody depends on the search.
+// allowed, so none of the promises about time, anchors, the meter and the melody depends on the
+// search.
 
 import ./chord { Chord }
 import ./outline { Outline, OutlineError, boundaries_of }
@@ -39,6 +40,14 @@ pub spec fn respects(timed: TimedChord, outline: Outline) -> Bool {
       or (is_unmarked and outline.melody.suits(timed.chord, timed.span)))
 }
 
+// The chord holds across no stronger tick than the one it starts on, unless it starts where its
+// anchor does.
+pub spec fn follows_meter(timed: TimedChord, outline: Outline) -> Bool {
+  meter = outline.meter else return true
+  timed.anchor < outline.anchors.size
+    and (timed.span.start == outline.start_of(timed.anchor) or meter.suits(timed.span))
+}
+
 pub type Timeline {
   pub readonly outline: Outline,
   pub readonly min_length: Length,
@@ -51,6 +60,7 @@ pub type Timeline {
   claim tiles(@chords, 0, @outline.length())
   claim every timed in @chords { timed.span.length() >= @min_length }
   claim every timed in @chords { respects(timed, @outline) }
+  claim every timed in @chords { follows_meter(timed, @outline) }
 
 // Starts with one chord for each anchor. The anchors are the tree's first nodes.
 pub fn Timeline.new(outline: Outline, min_length: Length) -> Timeline fails OutlineError {
@@ -137,9 +147,15 @@ fn Timeline.allows(self, child: Node, replaced: TimedChord) -> Bool {
 
   (chord, span) = (child.harmony.chord, child.span)
   if not replaced.span.contains(span) or span.length() < @min_length { return false }
+
+  // Even a piece that's kept of the old chord has to follow the meter.
+  start = @boundaries[replaced.anchor]
+  if @ruler is some(ruler) and span.start != start and ruler.holds_across_stronger(span) {
+    return false
+  }
+
   if keeps(child, replaced) { return true }
 
-  start = @boundaries[replaced.anchor]
   is_marked = @outline.anchors[replaced.anchor].marks.any(mark => span.has(start + mark))
   (chord == replaced.chord or not is_marked) and not @outline.melody.clashes_with(chord, span)
 }

@@ -1,4 +1,5 @@
 import ./melody { Melody, Note }
+import ./meter { Meter, Section }
 import ./outline { Anchor }
 import ./part { Harmony }
 import ./scale { Scale }
@@ -71,6 +72,15 @@ test "a change that would break a promise is refused" {
   expect not timeline.replace(1, [left, right], first: 2)
   expect not timeline.replace(1, [], first: 2)
   expect timeline.chords == sample().chords
+}
+
+test "only a chord that starts with its anchor may hold across a stronger tick" {
+  // The barlines are at ticks 0, 5 and 10, and the other groups start at 2 and 7.
+  meter = Meter { sections: [Section { beat: 1, groups: [2, 3] }] }
+  var timeline = Timeline.new(Outline { ..sample().outline, meter }, min_length: 1)
+  expect not timeline.replace(1, [kept("C", 4, 7), kept("C", 7, 12)], first: 2)
+  expect not timeline.replace(1, [kept("C", 4, 9), piece("Am", 9, 12)], first: 2)
+  expect timeline.replace(1, [kept("C", 4, 7), kept("C", 7, 10), piece("Am", 10, 12)], first: 2)
 }
 
 test "an outline that can't keep the promises is refused" {

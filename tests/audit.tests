@@ -4,12 +4,27 @@
 import elaborate {
   Chord, Clash, Harmony, Node, NodeId, Options, Outline, Progression, Rule, Span, Tick,
 }
+import ./counting { Pulse }
 
-type Audit { outline: Outline, rules: List<Rule>, options: Options, result: Progression }
+type Audit {
+  outline: Outline,
+  rules: List<Rule>,
+  options: Options,
+  pulse: Pulse?,
+  result: Progression,
+}
 
 // The rules need different names.
 pub fn audit(outline: Outline, rules: [Rule], options: Options) {
-  checks = Audit { outline, rules, options, result: elaborate.expand(outline, rules, options) }
+  pulse = outline.meter.map(meter => Pulse.new(meter))
+  checks = Audit {
+    outline,
+    rules,
+    options,
+    pulse,
+    result: elaborate.expand(outline, rules, options),
+  }
+
   checks.check_time()
   checks.check_marks()
   checks.check_tree()
@@ -21,10 +36,22 @@ fn Audit.check_time(self) {
   var now = 0
   for timed in @result.chords {
     expect timed.span.start == now and timed.span.end - now >= @options.min_length
+    expect not @breaks_meter(timed.span)
     now = timed.span.end
   }
 
   expect now == @outline.anchors.sum(anchor => anchor.length)
+}
+
+fn Audit.breaks_meter(self, span: Span) -> Bool {
+  pulse = @pulse else return false
+  var start = 0
+  for anchor in @outline.anchors {
+    if span.start == start { return false }
+    start += anchor.length
+  }
+
+  pulse.holds_across_stronger(span)
 }
 
 fn Audit.marks(self) -> List<(Int, Chord)> {
@@ -207,7 +234,7 @@ fn Audit.division(self, stage: Stage, at: Size, rule: Rule, target: NodeId) -> L
       :replace => built[index] == harmony
     }
 
-    if span.length() < @options.min_length { return none }
+    if span.length() < @options.min_length or @breaks_meter(span) { return none }
     if not is_kept and @clashes(chord, span) { return none }
     if chord != harmony.chord and @marks().any(mark => span.has(mark.0)) { return none }
   }

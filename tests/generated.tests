@@ -7,6 +7,7 @@ import ../modes
 import ../presets
 import ../qualities
 import ./audit { audit }
+import ./counting { draw_meter }
 import ./helpers { anchor, in_c }
 
 fn draw_outline(edit rng: random.Rng) -> Outline {
@@ -49,12 +50,18 @@ fn draw_options(edit rng: random.Rng, seed: Int) -> Options {
   }
 }
 
+fn audit_with_and_without_meter(edit rng: random.Rng, outline: Outline, rules: [Rule], seed: Int) {
+  options = draw_options(edit rng, seed)
+  audit(outline, rules, options)
+  audit(Outline { ..outline, meter: draw_meter(edit rng, options.grid) }, rules, options)
+}
+
 test "likely outlines keep every rule" {
   seed = each(0..400)
   var rng = random.new(seed)
   outline = draw_outline(edit rng)
   rules = rng.sample(presets.diatonic + presets.jazz + [presets.from_minor], rng.between(1, 12))
-  audit(outline, rules, draw_options(edit rng, seed))
+  audit_with_and_without_meter(edit rng, outline, rules, seed)
 }
 
 fn draw_intervals(edit rng: random.Rng) -> Intervals {
@@ -86,7 +93,7 @@ test "a user's own rules and scales keep every rule, under a melody" {
     weight: u32(rng.below(4)),
   })
 
-  audit(outline, rules, draw_options(edit rng, seed))
+  audit_with_and_without_meter(edit rng, outline, rules, seed)
 }
 
 // The busyness is small only because time and memory grow with it.
