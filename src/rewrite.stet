@@ -2,10 +2,9 @@
 
 import ./explanation { has_role, is_made_by }
 import ./part { Harmony, Share }
-import ./rhythm
+import ./rhythm { Rhythm }
 import ./rule { Rule }
 import ./scale { Scale }
-import ./span { Length }
 import ./tree { Cause, Node, NodeId, Role, Tree }
 
 // One way to share out the time of the chord `host`. The rule is applied to `target`, which is
@@ -41,9 +40,9 @@ pub spec fn Rewrite.has_source(self, source: NodeId, role: Role) -> Bool {
   source == if role == :prepares { @target } else { @host }
 }
 
-// Returns none if the rule doesn't apply or changes nothing, or if the grid has no room for its
+// Returns none if the rule doesn't apply or changes nothing, or if the rhythm has no room for its
 // chords.
-pub fn Rewrite.children(self, tree: Tree, home: Scale, grid: Length) -> List<Node>? {
+pub fn Rewrite.children(self, tree: Tree, home: Scale, rhythm: Rhythm) -> List<Node>? {
   proved require @rule.action == :precede or @target == @host
   claim if result is some(nodes) { nodes.size == @rule.chords_added() + 1 }
   claim if result is some(nodes) {
@@ -60,7 +59,7 @@ pub fn Rewrite.children(self, tree: Tree, home: Scale, grid: Length) -> List<Nod
 
   pieces = try @pieces(tree, home)
   if pieces is [only] and only.harmony.chord == tree.nodes[@host].harmony.chord { return none }
-  spans = try rhythm.divide(tree.nodes[@host].span, pieces.map(piece => piece.share), grid)
+  spans = try rhythm.divide(tree.nodes[@host].span, pieces.map(piece => piece.share))
 
   var children = List<Node>()
   for index, piece in pieces {

@@ -1,5 +1,5 @@
 fn lengths(start: Tick, end: Tick, shares: [Share], grid: Length) -> Text {
-  spans = divide(Span { start, end }, shares, grid) else return "no room"
+  spans = divide_on_grid(Span { start, end }, shares, grid) else return "no room"
   "{spans.map(span => span.length())}"
 }
 
@@ -15,7 +15,7 @@ test "the spans fill the time, and each cut is the nearest on the grid" {
   span = Span { start: each(0..4), end: each(20..26) }
   shares: List<Share> = [each(2, 3), each(2, 3), each(2, 3)]
   grid = each(1..5)
-  spans = divide(span, shares, grid) else panic("there is room for each share")
+  spans = divide_on_grid(span, shares, grid) else panic("there is room for each share")
   [first, second, third] = spans else panic("each share has a span")
 
   expect first.start == span.start and third.end == span.end

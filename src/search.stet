@@ -11,6 +11,7 @@ import ./outline { Outline, OutlineError, check_meter }
 import ./part { Harmony }
 import ./progression { Progression }
 import ./rewrite { Rewrite, rewrites_of }
+import ./rhythm { Rhythm }
 import ./rule { Rule }
 import ./scale { Scale }
 import ./span { Length }
@@ -226,7 +227,8 @@ fn Search.apply(edit self, at: Size, rewrite: Rewrite, may_repeat: Bool) -> Bool
   claim @room() == (old self).room() - if result { rewrite.rule.chords_added() } else { 0 }
   claim result or @timeline.chords == old @timeline.chords
 
-  children = rewrite.children(@tree, @timeline.outline.scale, @options.grid) else return false
+  rhythm = Rhythm { grid: @options.grid, min_length: @options.min_length, ruler: @timeline.ruler }
+  children = rewrite.children(@tree, @timeline.outline.scale, rhythm) else return false
   if not may_repeat and @adds_repeat(at, children) { return false }
   if not @duties[rewrite.host].allows(rewrite.rule.action, children) { return false }
   if not @graft(at, children) { return false }

@@ -150,17 +150,26 @@ fn Audit.rewritten(self, rule: Rule, host: NodeId, target: NodeId) -> List<(Chor
 
   whole = nodes[host].span
   total = shares.sum(share => share.1)
+  ideals = List.filled_by(
+    shares.size - 1,
+    at => total * whole.start + shares[..at + 1].sum(share => share.1) * whole.length(),
+  )
+  ends = [whole.start] + (try @cuts(whole, ideals, total)) + [whole.end]
+  List.filled_by(shares.size, at => (shares[at].0, Span { start: ends[at], end: ends[at + 1] }))
+}
+
+// The ideal places are multiplied by `total`.
+fn Audit.cuts(self, whole: Span, ideals: [i128], total: i128) -> List<Tick>? {
+  if @pulse is some(pulse) { return pulse.cuts(whole, ideals, total, @options) }
+
   step = total * @options.grid
-  var pieces = List<(Chord, Span)>(), start = whole.start, ideal = total * whole.start
-  for at, (chord, share) in shares {
-    ideal += share * whole.length()
+  var cuts = List<Tick>()
+  for ideal in ideals {
     nearest = ideal / step + if 2 * (ideal % step) >= step { 1 } else { 0 }
-    end = if at == shares.size - 1 { whole.end } else { try Tick.of(nearest * @options.grid) }
-    pieces.push((chord, Span { start, end }))
-    start = end
+    cuts.push(try Tick.of(nearest * @options.grid))
   }
 
-  pieces
+  cuts
 }
 
 // The progression partway through: the nodes that had been made, and those that were its chords.

@@ -1,6 +1,6 @@
 // Counts out a meter slowly and plainly, from the words of NOTES.md.
 
-import elaborate { Count, Length, Meter, Position, Section, Span }
+import elaborate { Count, Length, Meter, Options, Position, Section, Span, Tick }
 import random
 
 // Its beats and its pickup are on the grid.
@@ -94,4 +94,27 @@ fn Pulse.ticks(self, first: i128, last: i128, grid: Length, places: [i128]) -> L
 pub fn Pulse.holds_across_stronger(self, span: Span) -> Bool {
   @ticks(span.start, span.end - 1, grid: 1, places: [])
     .any(tick => @strength(tick) > @strength(span.start))
+}
+
+// Returns a tick for each of the ideal places, which are multiplied by `total`.
+pub fn Pulse.cuts(self, span: Span, ideals: [i128], total: i128, options: Options) -> List<Tick>? {
+  if ideals.is_empty() { return [] }
+
+  (first, last) = (span.start + options.min_length, span.end - options.min_length)
+  ticks = @ticks(first, last, options.grid, places: ideals.map(ideal => ideal / total))
+  strongest = try ticks.map(tick => @strength(tick)).max()
+
+  var nearest = i128.max_value(), chosen: Tick = 0, cut = 0
+  for tick in ticks.sorted().reversed() {
+    if @strength(tick) < strongest { continue }
+
+    for index, ideal in ideals {
+      distance = (tick * total - ideal).abs()
+      if distance < nearest { (nearest, chosen, cut) = (distance, Tick(tick), index) }
+    }
+  }
+
+  before = try @cuts(Span { start: span.start, end: chosen }, ideals[..cut], total, options)
+  after = try @cuts(Span { start: chosen, end: span.end }, ideals[cut + 1..], total, options)
+  before + [chosen] + after
 }

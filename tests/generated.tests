@@ -8,7 +8,7 @@ import ../presets
 import ../qualities
 import ./audit { audit }
 import ./counting { draw_meter }
-import ./helpers { anchor, in_c }
+import ./helpers { anchor, in_c, in_meter }
 
 fn draw_outline(edit rng: random.Rng) -> Outline {
   mode = [modes.major, modes.minor, modes.dorian][rng.below(3)]
@@ -135,6 +135,22 @@ test "any rules keep every rule, even over the longest outline" (rules: List<Rul
   length = each(24, 1 << 55)
   outline = in_c([anchor("Am", length, marks: []), anchor("G7", length)])
   audit(outline, named, Options { busyness: 12, min_length: 1, seed })
+}
+
+test "any meter keeps every rule, even over the longest outline" (meter: Meter, seed: Int) {
+  length = each(24, 1 << 55)
+  outline = in_meter(meter, [anchor("Am", length, marks: []), anchor("G7", length)])
+  options = Options { busyness: 12, min_length: 1, seed }
+  check_outline(outline, options, busyness: 12, is_playable: fits_grid(meter, grid: 1))
+}
+
+test "a rule of many parts keeps every rule, in a meter" {
+  seed = each(0..200)
+  var rng = random.new(seed)
+  parts = List.filled_by(rng.between(3, 9), _ => Part { share: Share(rng.between(1, 9)) })
+  anchors = List.filled_by(3, _ => anchor("C", rng.between(3, 100)))
+  rule = Rule { name: "many", action: :replace, parts }
+  audit_with_and_without_meter(edit rng, in_c(anchors), [rule], seed)
 }
 
 // Each division here is a repeat, so the audit checks every other chord at every step.
