@@ -18,6 +18,9 @@ pub data Meter {
   sections: List<Section>,
   // The ticks before the first full bar. They end an extra bar of the first section's kind.
   pickup: Tick = 0,
+  // Whether each melody note that starts on a barline or at the start of a group is accented,
+  // besides those that are flagged.
+  accents_melody: Bool = false,
 } where sections.size > 0
 
 // A stronger tick has a higher rank.
@@ -59,6 +62,10 @@ pub spec fn Meter.start_of(self, index: Int) -> Int {
 pub spec fn Meter.strength(self, tick: Int) -> Strength {
   index = range_list(0, @sections.size).find_last_where(each => @start_of(each) <= tick) else 0
   @sections[index].strength(tick - @start_of(index))
+}
+
+pub spec fn Meter.accents(self, tick: Int) -> Bool {
+  @accents_melody and @strength(tick) is :barline | :group
 }
 
 // The span holds across no tick that's stronger than the one it starts on.

@@ -1,7 +1,7 @@
 // What the user starts from.
 
 import ./chord { Chord }
-import ./melody { Melody }
+import ./melody { Melody, Note }
 import ./meter { Meter }
 import ./scale { Scale }
 import ./span { Length, Tick }
@@ -51,6 +51,19 @@ pub spec fn Outline.start_of(self, index: Int) -> Int {
   require 0 <= index <= @anchors.size
 
   @anchors[..index].sum(anchor => anchor.length)
+}
+
+// The melody that chords are judged by, with the meter's accents as well as the user's.
+pub spec fn Outline.accented_melody(self) -> Melody {
+  opaque
+
+  meter = @meter else return @melody
+  notes = @melody.notes.map(note => Note {
+    ..note,
+    is_accented: note.is_accented or meter.accents(note.start),
+  })
+
+  Melody { ..@melody, notes }
 }
 
 // The anchors, just as they are, keep every promise that's made of a progression.

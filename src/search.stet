@@ -63,7 +63,7 @@ type Search {
   claim has_true_causes(@tree.nodes, @timeline.outline, @rules)
   claim has_true_parents(@tree.nodes)
   claim shares_out_time(@tree.nodes)
-  claim brings_in_no_clash(@tree.nodes, @timeline.outline.melody)
+  claim brings_in_no_clash(@tree.nodes, @timeline.outline.accented_melody())
 
 pub fn run(outline: Outline, rules: [Rule], options: Options) -> Progression fails OutlineError {
   claim succeeds
@@ -92,7 +92,9 @@ pub fn run(outline: Outline, rules: [Rule], options: Options) -> Progression fai
     has_true_parents(result.tree.nodes) and shares_out_time(result.tree.nodes)
   }
 
-  claim if succeeds { brings_in_no_clash(result.tree.nodes, outline.melody) }
+  claim if succeeds {
+    brings_in_no_clash(result.tree.nodes, outline.accented_melody())
+  }
 
   check_meter(outline, options.grid)
   timeline = Timeline.new(outline, options.min_length)

@@ -3,6 +3,7 @@
 // search.
 
 import ./chord { Chord }
+import ./melody { Melody, Note }
 import ./outline { Outline, OutlineError, boundaries_of }
 import ./ruler { Ruler }
 import ./span { Length, Span, Tick }
@@ -37,7 +38,7 @@ pub spec fn respects(timed: TimedChord, outline: Outline) -> Bool {
   start <= timed.span.start
     and timed.span.end <= start + anchor.length
     and (timed.chord == anchor.chord
-      or (is_unmarked and outline.melody.suits(timed.chord, timed.span)))
+      or (is_unmarked and outline.accented_melody().suits(timed.chord, timed.span)))
 }
 
 // The chord holds across no stronger tick than the one it starts on, unless it starts where its
@@ -54,7 +55,9 @@ pub type Timeline {
   pub readonly ruler: Ruler?,
   pub readonly chords: List<TimedChord>,
   boundaries: List<Tick>,
+  melody: Melody,
 }
+  claim @melody == @outline.accented_melody()
   claim @boundaries.size == @outline.anchors.size + 1
     and every index, tick in @boundaries { tick == @outline.start_of(index) }
   claim tiles(@chords, 0, @outline.length())
@@ -80,7 +83,21 @@ pub fn Timeline.new(outline: Outline, min_length: Length) -> Timeline fails Outl
   })
 
   ruler = outline.meter.map(meter => Ruler.new(meter))
-  Timeline { outline, min_length, ruler, chords, boundaries }
+  Timeline { outline, min_length, ruler, chords, boundaries, melody: accent_melody(outline, ruler) }
+}
+
+fn accent_melody(outline: Outline, ruler: Ruler?) -> Melody {
+  claim result == outline.accented_melody()
+
+  if outline.meter?.accents_melody != true { return outline.melody }
+
+  laid_out = ruler else panic("a meter has a ruler")
+  notes = outline.melody.notes.map(note => Note {
+    ..note,
+    is_accented: note.is_accented or laid_out.strength(note.start) is :barline | :group,
+  })
+
+  Melody { ..outline.melody, notes }
 }
 
 // Puts the children in place of the chord at this position, or returns false and changes nothing.
@@ -100,7 +117,7 @@ pub fn Timeline.replace(edit self, at: Size, children: [Node], first: NodeId) ->
   // Only what's kept of the old chord may clash.
   claim if result {
     every child in children {
-      keeps(child, before[at]) or @outline.melody.suits(child.harmony.chord, child.span)
+      keeps(child, before[at]) or @outline.accented_melody().suits(child.harmony.chord, child.span)
     }
   }
 
@@ -157,5 +174,5 @@ fn Timeline.allows(self, child: Node, replaced: TimedChord) -> Bool {
   if keeps(child, replaced) { return true }
 
   is_marked = @outline.anchors[replaced.anchor].marks.any(mark => span.has(start + mark))
-  (chord == replaced.chord or not is_marked) and not @outline.melody.clashes_with(chord, span)
+  (chord == replaced.chord or not is_marked) and not @melody.clashes_with(chord, span)
 }

@@ -1,4 +1,3 @@
-import ./melody { Melody, Note }
 import ./meter { Meter, Section }
 import ./outline { Anchor }
 import ./part { Harmony }

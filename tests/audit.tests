@@ -2,7 +2,7 @@
 // `Rule.build`, which has its own tests, but nothing of the search.
 
 import elaborate {
-  Chord, Clash, Harmony, Node, NodeId, Options, Outline, Progression, Rule, Span, Tick,
+  Chord, Clash, Harmony, Node, NodeId, Note, Options, Outline, Progression, Rule, Span, Tick,
 }
 import ./counting { Pulse }
 
@@ -73,10 +73,17 @@ fn Audit.check_marks(self) {
 fn Audit.clashes(self, chord: Chord, span: Span) -> Bool {
   @outline.melody.notes.any(note => {
     overlap = min(span.end, note.start + note.length) - max(span.start, note.start)
-    note.is_accented
-      and overlap > 0
+    overlap > 0
+      and @is_accented(note)
       and @outline.melody.clashes.any(row => forbids(row, chord, note.pitch))
   })
+}
+
+fn Audit.is_accented(self, note: Note) -> Bool {
+  if note.is_accented { return true }
+  @pulse is some(pulse)
+    and @outline.meter?.accents_melody == true
+    and pulse.strength(note.start) >= 2
 }
 
 fn forbids(row: Clash, chord: Chord, pitch: Int) -> Bool {

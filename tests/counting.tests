@@ -12,7 +12,8 @@ pub fn draw_meter(edit rng: random.Rng, grid: Length) -> Meter {
   })
 
   bar_length = sections[0].beat * sections[0].groups.sum()
-  Meter { sections, pickup: if rng.chance(0.5) { grid * rng.below(bar_length / grid) } else { 0 } }
+  pickup = if rng.chance(0.5) { grid * rng.below(bar_length / grid) } else { 0 }
+  Meter { sections, pickup, accents_melody: rng.chance(0.5) }
 }
 
 // Returns the position of each tick, by writing out one bar after another.

@@ -1,4 +1,6 @@
-import elaborate { Meter, Options, Outline, Part, Position, Progression, Rule, Section }
+import elaborate {
+  Melody, Meter, Note, Options, Outline, Part, Position, Progression, Rule, Section,
+}
 import ../presets { falling_third }
 import ./helpers { anchor, bars_of, in_c, in_meter }
 
@@ -93,6 +95,36 @@ test "a beat is divided on the grid" {
   progression = expanded(outline, options: Options { ..plain, grid: 2 })
   expect "{progression}" == "C:2 Am:2" and progression.chart() == "| C,Am |"
   expect start_of(progression, 1) == Position { bar: 1, beat: 1, ticks: 2 }
+}
+
+// F is a semitone above the third of Am.
+fn under_an_f(
+  start: Int,
+  length: Int,
+  accents_melody: Bool,
+  is_accented: Bool = false,
+) -> Progression {
+  melody = Melody {
+    notes: [Note { pitch: 65, start, length, is_accented }],
+    clashes: [:above_any_tone(1)],
+  }
+
+  expanded(Outline { ..in_four(8), melody, meter: Meter { ..bars_of([2, 2]), accents_melody } })
+}
+
+test "the meter can accent the notes that start on a barline or with a group" {
+  start = each(4, 6)
+  expect not bars_of([2, 2]).accents_melody
+  expect "{under_an_f(start, length: 1, accents_melody: false)}" == "C:4 Am:4"
+
+  accented = under_an_f(start, length: 1, accents_melody: true)
+  expect "{accented}" == "C:8" and accented.shortfall == 1
+}
+
+test "a note that starts on a weaker tick is accented only if it's flagged" {
+  accents_melody = each(true, false)
+  expect "{under_an_f(start: 5, length: 2, accents_melody)}" == "C:4 Am:4"
+  expect "{under_an_f(start: 5, length: 2, accents_melody, is_accented: true)}" == "C:8"
 }
 
 test "a long anchor takes no time for each of its bars" {
