@@ -43,10 +43,16 @@ pub spec fn Meter.is_playable(self, grid: Length) -> Bool {
 }
 
 // The strength of the tick that's this far after one of the section's barlines, or before one.
-pub spec fn Section.strength(self, offset: Int) -> Strength {
-  if offset.floor_mod(@beat) != 0 { return :off_beat }
+pub spec fn Section.strength(self, ticks: Int) -> Strength {
+  if ticks.floor_mod(@beat) == 0 { @beat_strength(ticks.floor_div(@beat)) } else { :off_beat }
+}
 
-  in_bar = offset.floor_div(@beat).floor_mod(@beats())
+pub spec fn Section.beat_strength(self, beats: Int) -> Strength {
+  opaque
+
+  claim result != :off_beat
+
+  in_bar = beats.floor_mod(@beats())
   if in_bar == 0 { return :barline }
   if any count in 0..@groups.size { @groups[..count].sum() == in_bar } { :group } else { :beat }
 }
@@ -60,8 +66,28 @@ pub spec fn Meter.start_of(self, index: Int) -> Int {
 
 // A tick is in the last section that has started. A pickup is in the first.
 pub spec fn Meter.strength(self, tick: Int) -> Strength {
+  opaque
+
   index = range_list(0, @sections.size).find_last_where(each => @start_of(each) <= tick) else 0
   @sections[index].strength(tick - @start_of(index))
+}
+
+pub proof fn strength_in_section(meter: Meter, index: Int, tick: Int) {
+  require 0 <= index < meter.sections.size
+  require index == 0 or meter.start_of(index) <= tick
+  require index == meter.sections.size - 1 or tick < meter.start_of(index + 1)
+  claim meter.strength(tick) == meter.sections[index].strength(tick - meter.start_of(index))
+
+  prove every later in index + 1..meter.sections.size { tick < meter.start_of(later) } by {
+    sections_start_in_order(meter, index + 1, later)
+  }
+}
+
+pub proof fn sections_start_in_order(meter: Meter, earlier: Int, later: Int) {
+  require 0 <= earlier <= later <= meter.sections.size
+  claim meter.start_of(earlier) + (later - earlier) <= meter.start_of(later)
+
+  if earlier < later { sections_start_in_order(meter, earlier, later - 1) }
 }
 
 pub spec fn Meter.accents(self, tick: Int) -> Bool {

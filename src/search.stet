@@ -281,6 +281,13 @@ fn Search.graft(edit self, at: Size, children: [Node]) -> Bool {
     prove @timeline.chords[at + id - first].node == id
   }
 
+  // So is every old one but the host.
+  prove every id, node in @tree.nodes {
+    if node.children.size == 0 and id != host {
+      any timed in @timeline.chords { timed.node == id }
+    }
+  }
+
   @tree.add_children(host, children)
   true
 }

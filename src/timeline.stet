@@ -57,6 +57,7 @@ pub type Timeline {
   boundaries: List<Tick>,
   melody: Melody,
 }
+  claim @ruler?.meter == @outline.meter
   claim @melody == @outline.accented_melody()
   claim @boundaries.size == @outline.anchors.size + 1
     and every index, tick in @boundaries { tick == @outline.start_of(index) }
@@ -87,11 +88,12 @@ pub fn Timeline.new(outline: Outline, min_length: Length) -> Timeline fails Outl
 }
 
 fn accent_melody(outline: Outline, ruler: Ruler?) -> Melody {
+  proved require ruler?.meter == outline.meter
   claim result == outline.accented_melody()
 
-  if outline.meter?.accents_melody != true { return outline.melody }
+  laid_out = ruler else return outline.melody
+  if not laid_out.meter.accents_melody { return outline.melody }
 
-  laid_out = ruler else panic("a meter has a ruler")
   notes = outline.melody.notes.map(note => Note {
     ..note,
     is_accented: note.is_accented or laid_out.strength(note.start) is :barline | :group,
@@ -160,6 +162,7 @@ fn Timeline.allows(self, child: Node, replaced: TimedChord) -> Bool {
   claim if result { child.span.length() >= @min_length }
   claim if result and respects(replaced, @outline) {
     respects(TimedChord { ..replaced, span: child.span, chord: child.harmony.chord }, @outline)
+      and follows_meter(TimedChord { ..replaced, span: child.span }, @outline)
   }
 
   (chord, span) = (child.harmony.chord, child.span)
