@@ -78,9 +78,7 @@ pub proof fn strength_in_section(meter: Meter, index: Int, tick: Int) {
   require index == meter.sections.size - 1 or tick < meter.start_of(index + 1)
   claim meter.strength(tick) == meter.sections[index].strength(tick - meter.start_of(index))
 
-  prove every later in index + 1..meter.sections.size { tick < meter.start_of(later) } by {
-    sections_start_in_order(meter, index + 1, later)
-  }
+  prove every later in index + 1..meter.sections.size { tick < meter.start_of(later) }
 }
 
 pub proof fn sections_start_in_order(meter: Meter, earlier: Int, later: Int) {

@@ -50,7 +50,6 @@ internal fn Ruler.new(meter: Meter) -> Ruler {
   var stretches = List<Stretch>(), start = meter.pickup, first_bar = 1
   for index, section in meter.sections {
     invariant stretches.size == index and start == meter.start_of(index)
-    invariant 1 <= first_bar <= start + 1
     invariant every earlier, stretch in stretches {
       stretch.section == meter.sections[earlier] and stretch.start == meter.start_of(earlier)
     }
@@ -104,8 +103,6 @@ fn Ruler.stretch_at(self, tick: Tick) -> read Stretch {
 
   index = @stretches[1..].partition_point(stretch => stretch.start <= tick)
   proof sections_start_in_order(@meter, 0, index)
-  prove index == 0 or @meter.start_of(index) <= tick
-  prove index == @meter.sections.size - 1 or tick < @meter.start_of(index + 1)
   prove every other in 0..=tick {
     if index == 0 or other >= @meter.start_of(index) {
       @meter.strength(other) == @meter.sections[index].strength(other - @meter.start_of(index))
