@@ -1,15 +1,18 @@
-// Accompanies the start of "Twinkle, Twinkle, Little Star" in three styles. A tick is a beat. Give
-// a number as the argument for other accompaniments.
+// Accompanies the start of "Twinkle, Twinkle, Little Star" in three styles. A tick is a beat of
+// 4/4. Give a number as the argument for other accompaniments.
 
-import elaborate { Anchor, Chord, Melody, Note, Options, Outline, Progression, Scale }
+import elaborate {
+  Anchor, Chord, Melody, Meter, Note, Options, Outline, Progression, Scale, Section,
+}
 import elaborate/presets
 
 fn twinkle() -> Outline {
-  // Each pitch is sung for two beats, and the first of them is accented.
+  // Each pitch is sung twice, and the meter accents the first time.
   var notes = List<Note>()
   for index, pitch in [60, 67, 69, 67, 65, 64, 62, 60] {
-    notes.push(Note { pitch, start: 2 * index, length: 1, is_accented: true })
-    notes.push(Note { pitch, start: 2 * index + 1, length: 1, is_accented: false })
+    for start in [2 * index, 2 * index + 1] {
+      notes.push(Note { pitch, start, length: 1, is_accented: false })
+    }
   }
 
   Outline {
@@ -21,14 +24,20 @@ fn twinkle() -> Outline {
       Anchor { chord: Chord.parse("C"), length: 4, marks: [2, 3] },
     ],
     melody: Melody { notes, clashes: [:above_any_tone(1)] },
+    meter: Meter { sections: [Section { beat: 1, groups: [2, 2] }], accents_melody: true },
   }
+}
+
+fn chart_of(progression: Progression) -> Text {
+  progression.chart() else panic("the tune has a meter")
 }
 
 fn print_chords(progression: Progression) {
   for timed in progression.chords {
-    beats = "{timed.span.start}..{timed.span.end}"
+    position = progression.position(timed) else panic("the tune has a meter")
+    start = "bar {position.bar}, beat {position.beat}"
     notes = "{timed.chord.voicing(48)}"
-    Console.print("{beats.pad_end(8)}{notes.pad_end(18)}{progression.explain(timed)}")
+    Console.print("{start.pad_end(16)}{notes.pad_end(18)}{progression.explain(timed)}")
   }
 }
 
@@ -48,9 +57,9 @@ fn main() -> u8 {
 
   options = Options { busyness: 8, min_length: 1, seed }
   jazz = elaborate.expand(twinkle(), presets.jazz, options)
-  Console.print("diatonic  {elaborate.expand(twinkle(), presets.diatonic, options)}")
-  Console.print("pop       {elaborate.expand(twinkle(), presets.pop, options)}")
-  Console.print("jazz      {jazz}")
+  Console.print("diatonic  {chart_of(elaborate.expand(twinkle(), presets.diatonic, options))}")
+  Console.print("pop       {chart_of(elaborate.expand(twinkle(), presets.pop, options))}")
+  Console.print("jazz      {chart_of(jazz)}")
 
   Console.print("\nThe jazz chords, with their MIDI notes and the rules behind them:")
   print_chords(jazz)
