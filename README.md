@@ -40,13 +40,14 @@ fn main() {
 16 [48, 52, 55] C (anchor)
 ```
 
-demo/main.stet accompanies a tune in three styles, and prints a whole tree. Build it with `stet build demo/main.stet -o tmp/demo`, and run `tmp/demo 7`, where 7 is a seed.
+demo/main.stet accompanies a tune in 4/4 in three styles, and prints their charts and a whole tree. Build it with `stet build demo/main.stet -o tmp/demo`, and run `tmp/demo 7`, where 7 is a seed.
 
 ## What you give
 Time is in whole **ticks**, which can be beats, as above, or anything finer. Pitches are MIDI note numbers.
 
 - **Anchors** follow one another. Each has to sound on its `marks`, which count from its own start and are `[0]` by default. Mark the last tick too if the piece has to end on that chord. An anchor with no marks may be replaced altogether.
 - **The melody** is optional. A row of its clash table forbids an accented note that's `:above_any_tone(semitones)` of a chord, `:above_root(quality, semitones)`, or `:outside_chord`.
+- **The meter** is optional too, and is described below.
 - **Chords** are a root such as `F#` or `Bb`, alone or with one of `m dim aug sus2 sus4 6 m6 7 7sus4 maj7 m7 mmaj7 m7b5 dim7 9 maj9 m9`. **Scales** are a tonic and `major`, `minor`, `harmonic minor`, `melodic minor`, `dorian`, `phrygian`, `lydian`, `mixolydian` or `locrian`. Build any other from its semitones, as in `Scale { tonic: 2, mode: Intervals.of([0, 3, 5, 7, 10]) }`, where 0 is C.
 
 | Option | Meaning | Default |
@@ -61,6 +62,45 @@ Time is in whole **ticks**, which can be beats, as above, or anything finer. Pit
 
 ## What you get
 Each of `progression.chords` has a `span` and a `chord`. `chord.pitches()` is its set of pitch classes, and `chord.voicing(lowest)` its MIDI notes. `progression.chain(timed)` returns the nodes that lead from an anchor to that chord, each with its rule and key, and `explain` writes them as a line. `progression.tree` has every node, and `tree_text()` draws it.
+
+## Following a meter
+Without a meter, cuts ignore barlines. Here is a waltz with a pickup of one beat:
+
+```stet
+import music/elaborate { Anchor, Chord, Meter, Options, Outline, Scale, Section }
+import music/elaborate/presets
+
+fn main() {
+  waltz = Outline {
+    scale: Scale.parse("C major"),
+    anchors: [
+      Anchor { chord: Chord.parse("G7"), length: 1 },
+      Anchor { chord: Chord.parse("C"), length: 9 },
+      Anchor { chord: Chord.parse("F"), length: 6 },
+      Anchor { chord: Chord.parse("C"), length: 3, marks: [0, 2] },
+    ],
+    meter: Meter { sections: [Section { beat: 1, groups: [3] }], pickup: 1 },
+  }
+
+  options = Options { busyness: 8, min_length: 1, seed: 1 }
+  progression = elaborate.expand(waltz, presets.pop, options)
+  if progression.chart() is some(chart) { Console.print(chart) }
+  if progression.position(progression.chords[2]) is some(at) {
+    Console.print("The third chord is at bar {at.bar}, beat {at.beat}.")
+  }
+}
+```
+```text
+| G7 | C . Ab | F . . | C . . | F . . | G7 . . | C . . |
+The third chord is at bar 1, beat 3.
+```
+
+- **A section** gives the ticks in a `beat`, the `groups` of beats in a bar (4/4 is `[2, 2]`, and 7/8 may be `[2, 2, 3]`), and how many `bars` it lasts, which is 1 by default. The last section goes on to the end. Anchors may start and end anywhere.
+- **The `pickup`** is the ticks before the first full bar, which end an extra bar of the first section's kind. `expand` fails if it's a whole bar or more, or if it or any section's beat isn't a multiple of `grid`.
+- **Cuts** go to the strongest ticks that leave room for `min_length`: barlines, then the starts of groups, then other beats, then the rest of the grid. A rule's shares choose among those, as NOTES.md spells out. A rule doesn't fit if a chord would hold across a stronger tick than the one it starts on, unless it starts where an anchor does.
+- **`accents_melody: true`** accents every note that starts on a barline or at the start of a group, besides those that you flag.
+- **`progression.position(timed)`** is a chord's `bar`, its `beat` and the `ticks` past that beat. Bars and beats count from 1, and a pickup is in bar 0.
+- **`progression.chart()`** has a cell for each beat, which lists the chords that start in it, as in `C,Am`, or is a dot. Without a meter, it and `position` return none.
 
 ## Writing rules
 `presets` has the sets `diatonic`, `pop` and `jazz`, and each of their rules by name. Join lists to add your own, as in `presets.pop + [backdoor]`.
@@ -90,16 +130,19 @@ The chord that a rule is applied to is its *target*. `degrees` and `qualities` l
 | `share` | 1, or more for a larger share of the time |
 
 ## What's proved
-These hold for every outline, set of rules and seed:
+These hold for every outline, meter, set of rules and seed:
 - The chords follow one another with no gap or overlap, and their durations add up exactly to the outline's length.
 - Each anchor chord sounds on each of its marks.
-- No chord clashes with an accented note that sounds during it, by any row of your table and in any octave. The exception is an anchor's own chord in that anchor's time, which a rule may keep. No node that the tree calls a preparation or a replacement clashes, even if it's that same chord.
+- With a meter, no chord holds across a stronger tick than the one it starts on, unless it starts where one of your anchors starts.
+- No chord clashes with an accented note that sounds during it, by any row of your table and in any octave, whether you flagged the note or the meter accents it. The exception is an anchor's own chord in that anchor's time, which a rule may keep. No node that the tree calls a preparation or a replacement clashes, even if it's that same chord.
 - No chord is shorter than `min_length`.
 - There are no more chords than `busyness`, unless the anchors alone are more, and `shortfall` is exactly how many are missing.
-- `expand` ends. It fails just when an anchor is shorter than `min_length`, a mark is outside its anchor, or the outline is longer than 2^56 ticks.
+- `expand` ends. It fails just when an anchor is shorter than `min_length`, a mark is outside its anchor, the outline is longer than 2^56 ticks, a meter's beat or pickup is off the grid, or its pickup is a whole bar or more.
 - Each chord's node is a leaf of the tree, with that chord and that span, and every leaf is played.
 - The tree starts with your anchors. A node's children fill its time exactly, and each was made from it, or prepares the chord that starts where it ends.
 - Each chord's `chain` starts with one of your anchor chords and ends with that chord. Every link after the first names one of your rules, whose `qualities` and `degrees` allow the link before it, and one of whose parts builds this link's chord and key from that one. Which chord a part builds, and which degree a root is on, are only tested.
+
+Checking a meter, and finding a tick's strength or position in it, never panic, however large its numbers. That placing the cuts and writing a chart don't is only tested.
 
 For every chord, `pitches` and `voicing` have all of its notes and no others. A voicing starts on the first root at or above `lowest`, and rises within an octave.
 
@@ -107,12 +150,15 @@ For every chord, `pitches` and `voicing` have all of its notes and no others. A 
 On examples:
 - Which chord and key each kind of part builds, and what each preset does.
 - Reading and spelling chords and scales, and the text that `explain` and `tree_text` write.
+- What the errors say, and that without a meter a seed gives what it always has.
 - That weights and `substitution_percent` give the right odds, and that each new chord gets its chance of substitution.
 
 On generated scales: that a part counts steps along its key, and stacks every other note for a triad or a seventh. On every named mode and tonic: that the roots are spelled one to a letter where they can be.
 
-On generated outlines and rules too, by an audit that replays each expansion a rule at a time:
-- That a rule's chords are all there, in order, and cut at the nearest ticks on the grid.
+On generated meters: that positions and charts agree with counting out the bars.
+
+On generated outlines, meters and rules too, by an audit that replays each expansion a rule at a time:
+- That a rule's chords are all there, in order, and cut at the nearest ticks on the grid, or where the meter puts them.
 - That there's a shortfall only when no rule fits, and that the longest chord is divided first.
 - That a substitution never adds a repeat, and a division does so only as a last resort.
 - That later rules don't undo a preparation, even once it has been substituted.
@@ -122,3 +168,5 @@ Indexes and arithmetic that aren't proved safe are checked at run time.
 
 ## Speed
 With the presets, 32 bars take about a millisecond, and an hour of music (7,200 chords and as many notes) takes under half a second. Twice the length takes up to four times as long, even with no melody, so expand anything much longer in sections. The time can also grow with the square of the number of rules: 32 bars take up to 10 ms with 100 rules, and 100 ms with 400.
+
+With a meter, the times are about the same, and an anchor's length makes no difference. Only a chart grows with the number of beats: a million take about 70 ms and 2.5 MB, and there's no limit, so don't ask for one of billions.
