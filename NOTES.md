@@ -1,15 +1,17 @@
 # Notes
 ## Open questions
-- **Should a huge chart be refused?** It isn't, since no limit was given. A chart has a cell for each beat, so asking for one of billions of beats runs out of memory. Expanding that outline, and asking for positions, take no longer than for a short one. The alternative is a limit on the cells, or a chart of a range of bars.
+None.
 
 ## Rules that must always hold
 1. My progression is exactly as long as my outline, with no gap and no overlap.
 2. Each of my anchor chords sounds on every beat that I marked.
-3. No chord that a rule brings in clashes, by my table, with an accented note of my melody. The notes that my meter accents are judged like those that I flag.
+3. No chord that a rule brings in clashes, by my table, with an accented note of my melody. The notes that my meter accents are judged like those that I flag. In a loop, that holds on every pass.
 4. No chord is shorter than my minimum.
 5. I get as many chords as I asked for, unless no rule fits any more. The rules never add too many.
 6. Every chord's explanation is true: its chain of rules leads from one of my anchors to that chord.
 7. With a meter, no chord holds across a stronger tick than the one it starts on, unless it starts where one of my anchors starts.
+8. In a loop, the last chord and the first are neighbors like any other two.
+9. An outline that isn't a loop gives, for every seed, what it gave before there were loops, as fast.
 
 ## Other rules
 - Busyness is the number of chords in the whole progression. If the rules run out first, the sparser progression is returned with its `shortfall`.
@@ -32,6 +34,10 @@
 - Each anchor, and each chord that a division makes, gets one chance of substitution. A substitute gets no other until it's divided.
 - Once a chord has been prepared, it isn't substituted, and a `:replace` rule has to begin with it. A `:replace` rule that divides a preparation has to end with it. That goes for every piece that's kept of either. More preparations may still come between the two.
 - A preparation that fits both at the start of a chord and at its end, before the next chord, is as likely in either place.
+- In a loop, the first chord comes after the last, so it can be prepared at the end of the last chord's time, and it's a repeat if it repeats the last. Nothing is added just because an outline is a loop.
+- A loop of one chord follows itself. So it's already a repeat, and a division that leaves just one repeat, as C F C does, doesn't add one.
+- In a loop, tick 0 follows the last tick, even if it's in a pickup, and the bars start afresh from there. The result is one pass, which is what busyness, positions and the chart count.
+- In a loop, a note that's held past the end sounds on from tick 0 for the rest of its length, even through whole passes. It's accented there just if it was where it started. A note that starts at or after the end isn't played.
 - A preparation's chain starts at the anchor that it leads toward, even if it took its time from the anchor before. The tree shows whose time it took.
 - A rule doesn't apply if it counts steps from a root that's outside its key, or builds a triad or a seventh on one. `:of_target` needs a chord with a third and a perfect fifth.
 - Parallel keys with the same number of notes match degree for degree, so Am in C major becomes Ab in C minor.
