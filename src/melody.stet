@@ -65,6 +65,18 @@ pub fn Melody.clashes_with(self, chord: Chord, span: Span) -> Bool {
   )
 }
 
+// Returns what's heard in a pass of a loop that's this long: the notes, and what's held over of
+// them from the passes before.
+internal fn Melody.looped(self, length: Tick) -> Melody {
+  Melody { ..self, notes: @notes + @notes.filter_map(note => note.held_over(length)) }
+}
+
+// Returns the part of the note that sounds on from tick 0, if the loop ends partway through it.
+fn Note.held_over(self, end: Tick) -> Note? {
+  if not @start < end < @start + @length { return none }
+  Note { ..self, start: 0, length: @start + @length - end }
+}
+
 fn Note.is_accent_in(self, span: Span) -> Bool {
   @is_accented and @start < span.end and span.start < @start + @length
 }

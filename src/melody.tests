@@ -33,3 +33,14 @@ test "a note counts only if it's accented, and for as long as it sounds" {
   ) == (note.is_accented and shares_a_tick)
   expect not Melody { notes: [note], clashes: [] }.clashes_with(Chord.parse("C"), span)
 }
+
+test "in a loop, a note that starts inside is played on every pass, for its full length" {
+  note = Note { pitch: 65, start: each(0..8), length: each(1..15), is_accented: each(true, false) }
+  tick = each(0..6)
+  is_heard =
+    note.start < 6 and List.filled_by(note.length, held => (note.start + held) % 6).has(tick)
+
+  melody = Melody { notes: [note], clashes: [:above_any_tone(1)] }.looped(6)
+  expect melody.clashes_with(Chord.parse("C"), Span { start: tick, end: tick + 1 })
+    == (note.is_accented and is_heard)
+}

@@ -19,6 +19,8 @@ pub data Outline {
   anchors: List<Anchor>,
   melody: Melody = Melody { notes: [], clashes: [] },
   meter: Meter? = none,
+  // Whether it's played round and round, tune and all, so that tick 0 follows the last tick.
+  is_loop: Bool = false,
 }
 
 pub type OutlineError =
@@ -53,7 +55,7 @@ pub spec fn Outline.start_of(self, index: Int) -> Int {
   @anchors[..index].sum(anchor => anchor.length)
 }
 
-// The melody that chords are judged by, with the meter's accents as well as the user's.
+// The melody, with the meter's accents as well as the user's.
 pub spec fn Outline.accented_melody(self) -> Melody {
   opaque
 
@@ -64,6 +66,14 @@ pub spec fn Outline.accented_melody(self) -> Melody {
   })
 
   Melody { ..@melody, notes }
+}
+
+// The melody that chords are judged by. In a loop, that includes what's held over from earlier
+// passes.
+pub spec fn Outline.heard_melody(self) -> Melody {
+  opaque
+
+  if @is_loop { @accented_melody().looped(@length()) } else { @accented_melody() }
 }
 
 // The anchors, just as they are, keep every promise that's made of a progression.

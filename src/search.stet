@@ -63,7 +63,7 @@ type Search {
   claim has_true_causes(@tree.nodes, @timeline.outline, @rules)
   claim has_true_parents(@tree.nodes)
   claim shares_out_time(@tree.nodes)
-  claim brings_in_no_clash(@tree.nodes, @timeline.outline.accented_melody())
+  claim brings_in_no_clash(@tree.nodes, @timeline.outline.heard_melody())
 
 pub fn run(outline: Outline, rules: [Rule], options: Options) -> Progression fails OutlineError {
   claim succeeds
@@ -93,7 +93,7 @@ pub fn run(outline: Outline, rules: [Rule], options: Options) -> Progression fai
   }
 
   claim if succeeds {
-    brings_in_no_clash(result.tree.nodes, outline.accented_melody())
+    brings_in_no_clash(result.tree.nodes, outline.heard_melody())
   }
 
   check_meter(outline, options.grid)

@@ -38,7 +38,7 @@ pub spec fn respects(timed: TimedChord, outline: Outline) -> Bool {
   start <= timed.span.start
     and timed.span.end <= start + anchor.length
     and (timed.chord == anchor.chord
-      or (is_unmarked and outline.accented_melody().suits(timed.chord, timed.span)))
+      or (is_unmarked and outline.heard_melody().suits(timed.chord, timed.span)))
 }
 
 // The chord holds across no stronger tick than the one it starts on, unless it starts where its
@@ -58,7 +58,7 @@ pub type Timeline {
   melody: Melody,
 }
   claim @ruler?.meter == @outline.meter
-  claim @melody == @outline.accented_melody()
+  claim @melody == @outline.heard_melody()
   claim @boundaries.size == @outline.anchors.size + 1
     and every index, tick in @boundaries { tick == @outline.start_of(index) }
   claim tiles(@chords, 0, @outline.length())
@@ -84,7 +84,9 @@ pub fn Timeline.new(outline: Outline, min_length: Length) -> Timeline fails Outl
   })
 
   ruler = outline.meter.map(meter => Ruler.new(meter))
-  Timeline { outline, min_length, ruler, chords, boundaries, melody: accent_melody(outline, ruler) }
+  var melody = accent_melody(outline, ruler)
+  if outline.is_loop { melody = melody.looped(boundaries[outline.anchors.size]) }
+  Timeline { outline, min_length, ruler, chords, boundaries, melody }
 }
 
 fn accent_melody(outline: Outline, ruler: Ruler?) -> Melody {
@@ -119,7 +121,7 @@ pub fn Timeline.replace(edit self, at: Size, children: [Node], first: NodeId) ->
   // Only what's kept of the old chord may clash.
   claim if result {
     every child in children {
-      keeps(child, before[at]) or @outline.accented_melody().suits(child.harmony.chord, child.span)
+      keeps(child, before[at]) or @outline.heard_melody().suits(child.harmony.chord, child.span)
     }
   }
 

@@ -40,8 +40,10 @@ fn Audit.check_time(self) {
     now = timed.span.end
   }
 
-  expect now == @outline.anchors.sum(anchor => anchor.length)
+  expect now == @length()
 }
+
+fn Audit.length(self) -> Int { @outline.anchors.sum(anchor => anchor.length) }
 
 fn Audit.breaks_meter(self, span: Span) -> Bool {
   pulse = @pulse else return false
@@ -72,11 +74,21 @@ fn Audit.check_marks(self) {
 
 fn Audit.clashes(self, chord: Chord, span: Span) -> Bool {
   @outline.melody.notes.any(note => {
-    overlap = min(span.end, note.start + note.length) - max(span.start, note.start)
-    overlap > 0
+    @sounds_during(note, span)
       and @is_accented(note)
       and @outline.melody.clashes.any(row => forbids(row, chord, note.pitch))
   })
+}
+
+fn Audit.sounds_during(self, note: Note, span: Span) -> Bool {
+  if not @outline.is_loop {
+    return min(span.end, note.start + note.length) > max(span.start, note.start)
+  }
+
+  // Going round the loop, either the note starts during the span, or it lasts until the span
+  // starts.
+  note.start < @length()
+    and (span.has(note.start) or (span.start - note.start).floor_mod(@length()) < note.length)
 }
 
 fn Audit.is_accented(self, note: Note) -> Bool {

@@ -50,10 +50,13 @@ fn draw_options(edit rng: random.Rng, seed: Int) -> Options {
   }
 }
 
-fn audit_with_and_without_meter(edit rng: random.Rng, outline: Outline, rules: [Rule], seed: Int) {
+// Audits the outline with and without a meter, both as a loop and not.
+fn audit_each_form(edit rng: random.Rng, outline: Outline, rules: [Rule], seed: Int) {
   options = draw_options(edit rng, seed)
-  audit(outline, rules, options)
-  audit(Outline { ..outline, meter: draw_meter(edit rng, options.grid) }, rules, options)
+  meter = draw_meter(edit rng, options.grid)
+  is_loop = each(false, true)
+  audit(Outline { ..outline, is_loop }, rules, options)
+  audit(Outline { ..outline, is_loop, meter }, rules, options)
 }
 
 test "likely outlines keep every rule" {
@@ -61,7 +64,7 @@ test "likely outlines keep every rule" {
   var rng = random.new(seed)
   outline = draw_outline(edit rng)
   rules = rng.sample(presets.diatonic + presets.jazz + [presets.from_minor], rng.between(1, 12))
-  audit_with_and_without_meter(edit rng, outline, rules, seed)
+  audit_each_form(edit rng, outline, rules, seed)
 }
 
 fn draw_intervals(edit rng: random.Rng) -> Intervals {
@@ -93,7 +96,7 @@ test "a user's own rules and scales keep every rule, under a melody" {
     weight: u32(rng.below(4)),
   })
 
-  audit_with_and_without_meter(edit rng, outline, rules, seed)
+  audit_each_form(edit rng, outline, rules, seed)
 }
 
 // The busyness is small only because time and memory grow with it.
@@ -134,7 +137,11 @@ test "any rules keep every rule, even over the longest outline" (rules: List<Rul
   named = List.filled_by(rules.size, index => Rule { ..rules[index], name: "rule {index}" })
   length = each(24, 1 << 55)
   outline = in_c([anchor("Am", length, marks: []), anchor("G7", length)])
-  audit(outline, named, Options { busyness: 12, min_length: 1, seed })
+  audit(Outline { ..outline, is_loop: each(false, true) }, named, Options {
+    busyness: 12,
+    min_length: 1,
+    seed,
+  })
 }
 
 test "any meter keeps every rule, even over the longest outline" (meter: Meter, seed: Int) {
@@ -150,7 +157,7 @@ test "a rule of many parts keeps every rule, in a meter" {
   parts = List.filled_by(rng.between(3, 9), _ => Part { share: Share(rng.between(1, 9)) })
   anchors = List.filled_by(3, _ => anchor("C", rng.between(3, 100)))
   rule = Rule { name: "many", action: :replace, parts }
-  audit_with_and_without_meter(edit rng, in_c(anchors), [rule], seed)
+  audit_each_form(edit rng, in_c(anchors), [rule], seed)
 }
 
 // Each division here is a repeat, so the audit checks every other chord at every step.

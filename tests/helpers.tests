@@ -14,6 +14,8 @@ pub fn bars_of(groups: [Count], beat: Length = 1, pickup: Tick = 0) -> Meter {
 
 pub fn in_meter(meter: Meter, anchors: [Anchor]) -> Outline { Outline { ..in_c(anchors), meter } }
 
+pub fn as_loop(outline: Outline) -> Outline { Outline { ..outline, is_loop: true } }
+
 // Returns the different progressions that the first 100 seeds give, in alphabetical order.
 pub fn outcomes(outline: Outline, rules: [Rule], options: Options) -> List<Text> {
   var found = Set<Text>()
