@@ -181,7 +181,9 @@ fn Search.settle(edit self, first: Size, end: Size) {
   for at in first..end { @offer_substitution(at) }
 
   // The chords on either side get another turn too, since what fits depends on a neighbor.
-  for at in max(first - 1, 0)..min(end + 1, @timeline.chords.size) { @queue(at) }
+  for near in first - 1..end + 1 {
+    if @timeline.wrap(near) is some(at) { @queue(at) }
+  }
 }
 
 // Returns the indexes of the rules that add this many chords.
@@ -241,10 +243,19 @@ fn Search.apply(edit self, at: Size, rewrite: Rewrite, may_repeat: Bool) -> Bool
 }
 
 fn Search.adds_repeat(self, at: Size, children: [Node]) -> Bool {
-  before = @timeline.chords[..at].last_items(1).map(timed => timed.chord)
-  after = @timeline.chords[at + 1..].first_items(1).map(timed => timed.chord)
-  count_repeats(before + children.map(child => child.harmony.chord) + after)
-    > count_repeats(before + [@timeline.chords[at].chord] + after)
+  @repeats_with(at, children.map(child => child.harmony.chord))
+    > @repeats_with(at, [@timeline.chords[at].chord])
+}
+
+// Counts the repeats among these chords and their neighbors, if they stood at this position.
+fn Search.repeats_with(self, at: Size, chords: [Chord]) -> Int {
+  // In a loop of one chord, what takes its place has no neighbor but itself.
+  if @timeline.wrap(at + 1) == at { return count_repeats(chords + chords.first_items(1)) }
+
+  var played = copy chords
+  if @timeline.wrap(at - 1) is some(before) { played.insert(0, @timeline.chords[before].chord) }
+  if @timeline.wrap(at + 1) is some(after) { played.push(@timeline.chords[after].chord) }
+  count_repeats(played)
 }
 
 fn count_repeats(chords: [Chord]) -> Int {

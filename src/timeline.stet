@@ -104,6 +104,14 @@ fn accent_melody(outline: Outline, ruler: Ruler?) -> Melody {
   Melody { ..outline.melody, notes }
 }
 
+// Returns the position of the chord that's played at this one, which may be beyond either end. In a
+// loop, the first chord comes after the last.
+pub fn Timeline.wrap(self, at: Int) -> Size? {
+  if 0 <= at < @chords.size { return at }
+  if not @outline.is_loop or @chords.is_empty() { return none }
+  at.floor_mod(@chords.size)
+}
+
 // Puts the children in place of the chord at this position, or returns false and changes nothing.
 // Their ids in the tree count up from `first`.
 pub fn Timeline.replace(edit self, at: Size, children: [Node], first: NodeId) -> Bool {

@@ -192,18 +192,18 @@ fn Audit.cuts(self, whole: Span, ideals: [i128], total: i128) -> List<Tick>? {
 }
 
 // The progression partway through: the nodes that had been made, and those that were its chords.
-type Stage { nodes: [Node], playing: List<NodeId> }
+type Stage { nodes: [Node], playing: List<NodeId>, is_loop: Bool }
 
 // Nodes are in the order that they were made, so the tree can be replayed a rule at a time.
 fn Audit.check_history(self) {
-  nodes = @result.tree.nodes
+  (nodes, is_loop) = (@result.tree.nodes[..], @outline.is_loop)
   var made = @outline.anchors.size, playing = List.filled_by(made, id => NodeId(id))
   while made < nodes.size {
     at = playing.find_where(id => nodes[id].children.first() == made)
       else panic("a rule is applied to a chord that's playing")
 
     children = nodes[playing[at]].children
-    @check_step(Stage { nodes: nodes[..made], playing }, at, children.map(id => nodes[id]))
+    @check_step(Stage { nodes: nodes[..made], playing, is_loop }, at, children.map(id => nodes[id]))
     playing.replace_range(at, at + 1, children)
     made += children.size
   }
@@ -211,7 +211,7 @@ fn Audit.check_history(self) {
   expect playing == @result.chords.map(timed => timed.node)
   expect playing.size + @result.shortfall == max(@options.busyness, @outline.anchors.size)
 
-  last = Stage { nodes, playing }
+  last = Stage { nodes, playing, is_loop }
   for at in 0..playing.size { expect @divisions(last, at).is_empty() }
 }
 
@@ -273,6 +273,14 @@ fn Audit.division(self, stage: Stage, at: Size, rule: Rule, target: NodeId) -> L
 fn Stage.node_at(self, at: Size) -> read Node { @nodes[@playing[at]] }
 
 fn Stage.adds_repeat(self, at: Size, replacements: [Chord]) -> Bool {
+  // A loop is written out from this chord, all the way round to where it comes again.
+  if @is_loop {
+    others = (@playing[at + 1..] + @playing[..at]).map(id => @nodes[id].harmony.chord)
+    host = @node_at(at).harmony.chord
+    return count_repeats(replacements + others + [replacements[0]])
+      > count_repeats([host] + others + [host])
+  }
+
   // Chords that are further away have the same neighbors before and after.
   first = max(at - 2, 0)
   near = @playing[first..min(at + 3, @playing.size)].map(id => @nodes[id].harmony.chord)
