@@ -129,7 +129,7 @@ pub fn expand(outline: Outline, rules: [Rule], options: Options) -> Progression 
   }
 
   // The tree shows whose time each chord took.
-  claim if succeeds { explanation.has_true_parents(result.tree.nodes) }
+  claim if succeeds { explanation.has_true_parents(result.tree.nodes, outline) }
   claim if succeeds { explanation.shares_out_time(result.tree.nodes) }
 
   // Each chord's chain of rules leads from one of the anchors to that chord.

@@ -68,19 +68,20 @@ pub spec fn has_true_causes(nodes: [Node], outline: Outline, rules: [Rule]) -> B
 }
 
 // The child was made from this parent, or else prepares the chord that starts where it ends.
-pub spec fn belongs_under(child: Node, parent: Int, nodes: [Node]) -> Bool {
+pub spec fn belongs_under(child: Node, parent: Int, nodes: [Node], outline: Outline) -> Bool {
   cause = child.cause else return false
   source = nodes.get(cause.source) else return false
   host = nodes.get(parent) else return false
-  cause.source == parent or (cause.role == :prepares and source.span.start == host.span.end)
+  cause.source == parent
+    or (cause.role == :prepares and source.span.start == outline.tick_after(host.span))
 }
 
-pub spec fn has_true_parents(nodes: [Node]) -> Bool {
+pub spec fn has_true_parents(nodes: [Node], outline: Outline) -> Bool {
   opaque
 
   every parent, node in nodes {
     every child in node.children {
-      parent < child < nodes.size and belongs_under(nodes[child], parent, nodes)
+      parent < child < nodes.size and belongs_under(nodes[child], parent, nodes, outline)
     }
   }
 }

@@ -4,7 +4,7 @@ import ./chord { Chord }
 import ./melody { Melody, Note }
 import ./meter { Meter }
 import ./scale { Scale }
-import ./span { Length, Tick }
+import ./span { Length, Span, Tick }
 
 pub data Anchor {
   chord: Chord,
@@ -53,6 +53,11 @@ pub spec fn Outline.start_of(self, index: Int) -> Int {
   require 0 <= index <= @anchors.size
 
   @anchors[..index].sum(anchor => anchor.length)
+}
+
+// The tick that's played straight after the span.
+pub spec fn Outline.tick_after(self, span: Span) -> Int {
+  if @is_loop and span.end == @length() { 0 } else { span.end }
 }
 
 // The melody, with the meter's accents as well as the user's.

@@ -8,20 +8,22 @@ import ./scale { Scale }
 import ./tree { Cause, Node, NodeId, Role, Tree }
 
 // One way to share out the time of the chord `host`. The rule is applied to `target`, which is
-// either the host or the chord after it.
-pub data Rewrite { rule: read Rule, host: NodeId, target: NodeId }
+// either the host or the chord after it. In a loop of one chord those are the same, so it takes
+// `is_for_next` to say which end of the time a preparation has.
+pub data Rewrite { rule: read Rule, host: NodeId, target: NodeId, is_for_next: Bool }
 
 // It's in the host's time, and only a preparation targets the next chord.
 pub spec fn Rewrite.is_at(self, host: NodeId, next: NodeId?) -> Bool {
-  @host == host and (@target == host or (@rule.action == :precede and @target == next))
+  @host == host
+    and if @is_for_next { @rule.action == :precede and @target == next } else { @target == host }
 }
 
 pub fn rewrites_of(rule: Rule, host: NodeId, next: NodeId?) -> List<Rewrite> {
   claim every rewrite in result { rewrite.rule == rule and rewrite.is_at(host, next) }
 
-  var rewrites: List<Rewrite> = [Rewrite { rule, host, target: host }]
+  var rewrites: List<Rewrite> = [Rewrite { rule, host, target: host, is_for_next: false }]
   if rule.action == :precede and next is some(target) {
-    rewrites.push(Rewrite { rule, host, target })
+    rewrites.push(Rewrite { rule, host, target, is_for_next: true })
   }
 
   rewrites
@@ -91,7 +93,7 @@ fn Rewrite.pieces(self, tree: Tree, home: Scale) -> List<Piece>? {
 
   if @rule.action == :precede {
     kept = Piece { harmony: host, share: @rule.kept_share, role: :continues, source: @host }
-    pieces.insert(if @target == @host { pieces.size } else { 0 }, kept)
+    pieces.insert(if @is_for_next { 0 } else { pieces.size }, kept)
   }
 
   pieces

@@ -61,7 +61,7 @@ type Search {
   // What `expand` promises of the tree is true after each rule.
   claim starts_with_anchors(@tree.nodes, @timeline.outline)
   claim has_true_causes(@tree.nodes, @timeline.outline, @rules)
-  claim has_true_parents(@tree.nodes)
+  claim has_true_parents(@tree.nodes, @timeline.outline)
   claim shares_out_time(@tree.nodes)
   claim brings_in_no_clash(@tree.nodes, @timeline.outline.heard_melody())
 
@@ -89,7 +89,7 @@ pub fn run(outline: Outline, rules: [Rule], options: Options) -> Progression fai
   claim if succeeds { starts_with_anchors(result.tree.nodes, outline) }
   claim if succeeds { has_true_causes(result.tree.nodes, outline, rules) }
   claim if succeeds {
-    has_true_parents(result.tree.nodes) and shares_out_time(result.tree.nodes)
+    has_true_parents(result.tree.nodes, outline) and shares_out_time(result.tree.nodes)
   }
 
   claim if succeeds {
@@ -143,6 +143,10 @@ fn Search.room(self) -> Int { @options.busyness - @timeline.chords.size }
 fn Search.position_of(self, leaf: NodeId) -> Size {
   start = @tree.nodes[leaf].span.start
   @timeline.chords.partition_point(timed => timed.span.start < start)
+}
+
+fn Search.node_after(self, at: Size) -> NodeId? {
+  @timeline.chords[try @timeline.wrap(at + 1)].node
 }
 
 fn Search.queue(edit self, at: Size) {
@@ -214,7 +218,7 @@ fn Search.apply_one(edit self, at: Size, take untried: List<Size>, may_repeat: B
 
     _ = weights.swap_remove(drawn)
     rule = @rules[untried.swap_remove(drawn)]
-    var rewrites = rewrites_of(rule, @timeline.chords[at].node, @timeline.chords.get(at + 1)?.node)
+    var rewrites = rewrites_of(rule, @timeline.chords[at].node, @node_after(at))
     @rng.shuffle(edit rewrites)
     for rewrite in rewrites {
       if @apply(at, rewrite, may_repeat) { return Size(rule.chords_added() + 1) }
@@ -227,7 +231,7 @@ fn Search.apply_one(edit self, at: Size, take untried: List<Size>, may_repeat: B
 // Returns false, and changes nothing, if the rewrite doesn't fit.
 fn Search.apply(edit self, at: Size, rewrite: Rewrite, may_repeat: Bool) -> Bool {
   proved require at < @timeline.chords.size and @rules.has(rewrite.rule)
-  proved require rewrite.is_at(@timeline.chords[at].node, @timeline.chords.get(at + 1)?.node)
+  proved require rewrite.is_at(@timeline.chords[at].node, @node_after(at))
   claim @room() == (old self).room() - if result { rewrite.rule.chords_added() } else { 0 }
   claim result or @timeline.chords == old @timeline.chords
 
@@ -271,7 +275,7 @@ fn count_repeats(chords: [Chord]) -> Int {
 fn Search.graft(edit self, at: Size, children: [Node]) -> Bool {
   proved require at < @timeline.chords.size
   proved require every child in children {
-    belongs_under(child, @timeline.chords[at].node, @tree.nodes)
+    belongs_under(child, @timeline.chords[at].node, @tree.nodes, @timeline.outline)
   }
 
   proved require every child in children {

@@ -149,22 +149,28 @@ fn Audit.check_children(self, id: NodeId) {
   target = causes.first_where(cause => cause.role == :prepares)?.source else id
 
   expect rule.weight > 0 and causes.all(cause => cause.rule == rule.name)
-  expect target == id or nodes[target].span.start == parent.span.end
-  expect @rewritten(rule, id, target) == children.map(child => (child.harmony.chord, child.span))
+  is_for_next = rule.action == :precede and children[0].is_continuation()
+  next_tick = if @outline.is_loop { parent.span.end % @length() } else { parent.span.end }
+  expect if is_for_next { nodes[target].span.start == next_tick } else { target == id }
+  expect @rewritten(rule, id, Target { node: target, is_next: is_for_next })
+    == children.map(child => (child.harmony.chord, child.span))
   for child in children {
     expect (child.is_continuation() and child.harmony == parent.harmony)
       or not @clashes(child.harmony.chord, child.span)
   }
 }
 
+// The chord that a rule is applied to: the host itself, or the next, which may be the host again.
+type Target { node: NodeId, is_next: Bool }
+
 // What a rule would put in the host's time.
-fn Audit.rewritten(self, rule: Rule, host: NodeId, target: NodeId) -> List<(Chord, Span)>? {
+fn Audit.rewritten(self, rule: Rule, host: NodeId, target: Target) -> List<(Chord, Span)>? {
   nodes = @result.tree.nodes
-  built = try rule.build(nodes[target].harmony, @outline.scale)
+  built = try rule.build(nodes[target.node].harmony, @outline.scale)
   var shares = List.filled_by(built.size, at => (built[at].chord, i128(rule.parts[at].share)))
   if rule.action == :precede {
     kept = (nodes[host].harmony.chord, i128(rule.kept_share))
-    if target == host { shares.push(kept) } else { shares.insert(0, kept) }
+    if target.is_next { shares.insert(0, kept) } else { shares.push(kept) }
   }
 
   whole = nodes[host].span
@@ -240,25 +246,29 @@ fn Audit.check_step(self, stage: Stage, at: Size, children: [Node]) {
 fn Audit.divisions(self, stage: Stage, at: Size) -> List<List<Chord>> {
   var found = List<List<Chord>>()
   for rule in @rules {
-    targets = stage.playing[at..].first_items(if rule.action == :precede { 2 } else { 1 })
+    var targets: List<Target> = [Target { node: stage.playing[at], is_next: false }]
+    if rule.action == :precede and stage.node_after(at) is some(node) {
+      targets.push(Target { node, is_next: true })
+    }
+
     found.append(targets.filter_map(target => @division(stage, at, rule, target)))
   }
 
   found
 }
 
-fn Audit.division(self, stage: Stage, at: Size, rule: Rule, target: NodeId) -> List<Chord>? {
+fn Audit.division(self, stage: Stage, at: Size, rule: Rule, target: Target) -> List<Chord>? {
   pieces = try @rewritten(rule, stage.playing[at], target)
   room = @options.busyness - stage.playing.size
   if rule.weight == 0 or not 1 <= pieces.size - 1 <= room { return none }
 
   harmony = stage.node_at(at).harmony
-  built = try rule.build(stage.nodes[target].harmony, @outline.scale)
+  built = try rule.build(stage.nodes[target.node].harmony, @outline.scale)
   if rule.action == :replace and not stage.may_replace(at, built) { return none }
 
   for index, (chord, span) in pieces {
     is_kept = match rule.action {
-      :precede => index == if target == stage.playing[at] { built.size } else { 0 }
+      :precede => index == if target.is_next { 0 } else { built.size }
       :replace => built[index] == harmony
     }
 
@@ -271,6 +281,10 @@ fn Audit.division(self, stage: Stage, at: Size, rule: Rule, target: NodeId) -> L
 }
 
 fn Stage.node_at(self, at: Size) -> read Node { @nodes[@playing[at]] }
+
+fn Stage.node_after(self, at: Size) -> NodeId? {
+  if @is_loop and at == @playing.size - 1 { @playing[0] } else { @playing.get(at + 1) }
+}
 
 fn Stage.adds_repeat(self, at: Size, replacements: [Chord]) -> Bool {
   // A loop is written out from this chord, all the way round to where it comes again.

@@ -1,6 +1,6 @@
-import elaborate { Length, Melody, Meter, Note, Options, Outline, Rule, Tick }
-import ../presets { dominant, falling_third, neighbor, repeat, third_below }
-import ./helpers { anchor, as_loop, bars_of, in_c, outcomes }
+import elaborate { Length, Melody, Meter, Note, Options, Outline, Position, Rule, Tick }
+import ../presets { dominant, falling_third, neighbor, repeat, third_below, two_five }
+import ./helpers { anchor, as_loop, bars_of, in_c, in_meter, outcomes }
 
 const plain: Options = Options { busyness: 3, min_length: 1, substitution_percent: 0 }
 const substituting: Options = Options { ..plain, substitution_percent: 100 }
@@ -85,4 +85,80 @@ test "the last chord gets another turn when the first changes" {
   outline = as_loop(in_c([anchor("Am", 4, marks: [3]), anchor("G", 2), anchor("C", 8)]))
   expect outcomes(outline, [enter, leave], Options { ..plain, busyness: 5 })
     == ["F:2 Am:2 G:2 C:4 Am:4"]
+}
+
+test "the first chord may be prepared at the end of the last chord's time" {
+  outline = in_c([anchor("C", 4), anchor("F", 8)])
+  expect outcomes(as_loop(outline), [dominant], plain) == ["C:4 F:4 G7:4"]
+  expect outcomes(outline, [dominant], plain) == ["C:2 C7:2 F:8"]
+
+  progression = elaborate.expand(as_loop(outline), [dominant], plain)
+  expect progression.explain(progression.chords[2]) == "C (anchor) > G7 (dominant)"
+  expect progression.tree_text() == """
+    0..4 C (anchor)
+    4..12 F (anchor)
+      4..8 F
+      8..12 G7 (dominant) before C
+    """
+}
+
+test "a loop of one chord prepares itself" {
+  outline = in_c([anchor("C", 8)])
+  options = Options { ..plain, busyness: 2 }
+  expect outcomes(as_loop(outline), [dominant], options) == ["C:4 G7:4"]
+  expect outcomes(outline, [dominant], options) == ["C:8"]
+  expect elaborate.expand(outline, [dominant], options).shortfall == 1
+}
+
+// Counts the seeds, out of 1,000, that give these chords.
+fn times(outline: Outline, rules: [Rule], options: Options, chords: Str) -> Int {
+  List
+    .filled_by(1000, seed => elaborate.expand(outline, rules, Options { ..options, seed }))
+    .count(progression => "{progression}" == chords)
+}
+
+test "a loop of one chord is as likely to be prepared at either end" {
+  outline = as_loop(in_c([anchor("C", 8, marks: [])]))
+  options = Options { ..plain, busyness: 2 }
+  expect outcomes(outline, [dominant], options) == ["C:4 G7:4", "G7:4 C:4"]
+  expect 450 <= times(outline, [dominant], options, "C:4 G7:4") <= 550
+}
+
+test "a turnaround has the odds of any other preparation" {
+  outline = as_loop(in_c([anchor("C", 1), anchor("F", 4, marks: [])]))
+  rules: List<Rule> = [dominant, falling_third]
+  expect 450 <= times(outline, rules, plain, "C:1 F:2 Dm:2") <= 550
+  expect 200 <= times(outline, rules, plain, "C:1 C7:2 F:2") <= 300
+  expect 200 <= times(outline, rules, plain, "C:1 F:2 G7:2") <= 300
+}
+
+test "a turnaround follows the meter" {
+  outline = as_loop(in_meter(bars_of([3]), [anchor("C", 3), anchor("F", 9)]))
+  options = Options { ..plain, busyness: 4, seed: each(0..20) }
+  expect elaborate.expand(outline, [two_five], options).chart()
+    == "| C . . | F . . | Dm7 . . | G7 . . |"
+}
+
+test "a loop leads back to its pickup" {
+  outline = as_loop(in_meter(bars_of([2, 2], pickup: 1), [anchor("G7", 1), anchor("C", 7)]))
+  progression = elaborate.expand(outline, [dominant], Options { ..plain, seed: each(0..20) })
+  expect "{progression}" == "G7:1 C:4 D7:3" and progression.chart() == "| G7 | C . . . | D7 . . |"
+  expect progression.position(progression.chords[2]) == Position { bar: 2, beat: 1, ticks: 0 }
+}
+
+test "there's no turnaround unless a rule prepares the start" {
+  outline = as_loop(in_c([anchor("C", 4), anchor("F", 8)]))
+  expect outcomes(outline, [Rule { ..dominant, degrees: [4] }], plain) == ["C:2 C7:2 F:8"]
+  expect outcomes(outline, [dominant], Options { ..plain, busyness: 2 }) == ["C:4 F:8"]
+}
+
+test "later rules don't undo a turnaround" {
+  to_tonic = Rule { ..dominant, degrees: [1] }
+  options = Options { ..plain, busyness: 4 }
+
+  // Neither Am nor Em may come between G7 and C, which leaves only a repeat of G7.
+  enter = Rule { ..falling_third, parts: falling_third.parts.reversed(), degrees: [1] }
+  leave = Rule { ..falling_third, degrees: [5] }
+  outline = as_loop(in_c([anchor("C", 6, marks: [5]), anchor("F", 8)]))
+  expect outcomes(outline, [to_tonic, enter, leave], options) == ["G7:3 C:3 F:4 G7:4"]
 }
