@@ -101,9 +101,7 @@ pub fn expand(outline: Outline, rules: [Rule], options: Options) -> Progression 
   }
 
   // Even that one is only kept. No chord that's credited to a rule clashes.
-  claim if succeeds {
-    explanation.brings_in_no_clash(result.tree.nodes, outline.heard_melody())
-  }
+  claim if succeeds { explanation.brings_in_no_clash(result.tree.nodes, outline) }
 
   claim if succeeds {
     every timed in result.chords { timed.span.end - timed.span.start >= options.min_length }

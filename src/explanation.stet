@@ -1,7 +1,6 @@
 // What it means for the tree to tell the truth about a progression.
 
 import ./chord { Chord }
-import ./melody { Melody }
 import ./outline { Outline }
 import ./part { Harmony }
 import ./rule { Rule }
@@ -104,14 +103,26 @@ pub spec fn shares_out_time(nodes: [Node]) -> Bool {
   }
 }
 
+// Giving one node children that fill its time leaves every other node's time as it was shared out.
+pub proof fn time_stays_shared_out(before: [Node], after: [Node], host: NodeId) {
+  require shares_out_time(before), host < before.size <= after.size
+  require every id, node in before {
+    after[id].span == node.span and (id == host or after[id].children == node.children)
+  }
+
+  require every id in before.size..after.size { after[id].children.size == 0 }
+  require fills(after[host].children, after[host].span, after)
+  claim shares_out_time(after)
+}
+
 // Each chord that the tree calls a preparation or a replacement suits the melody, even if it's the
 // same as the chord whose time it took.
-pub spec fn brings_in_no_clash(nodes: [Node], melody: Melody) -> Bool {
+pub spec fn brings_in_no_clash(nodes: [Node], outline: Outline) -> Bool {
   opaque
 
   every node in nodes {
     if node.cause is some(cause) and cause.role != :continues {
-      melody.suits(node.harmony.chord, node.span)
+      outline.suits(node.harmony.chord, node.span)
     }
   }
 }

@@ -65,16 +65,57 @@ pub fn Melody.clashes_with(self, chord: Chord, span: Span) -> Bool {
   )
 }
 
-// Returns what's heard in a pass of a loop that's this long: the notes, and what's held over of
-// them from the passes before.
-internal fn Melody.looped(self, length: Tick) -> Melody {
-  Melody { ..self, notes: @notes + @notes.filter_map(note => note.held_over(length)) }
+// The note starts inside a loop of this length, and sounds during the span, either on the pass that
+// it starts in or on a later one.
+pub spec fn Note.sounds_in_loop(self, span: Span, length: Int) -> Bool {
+  opaque
+
+  @start < length and any passes: Size { @sounds_after(passes, span, length) }
+}
+
+// The note sounds during the span, this many passes after the one that it starts in.
+spec fn Note.sounds_after(self, passes: Int, span: Span, length: Int) -> Bool {
+  @start < passes * length + span.end and passes * length + span.start < @start + @length
+}
+
+// No row of the table forbids the chord under an accented note, on any pass of the loop.
+pub spec fn Melody.suits_in_loop(self, chord: Chord, span: Span, length: Int) -> Bool {
+  every note in @notes {
+    if note.is_accented and note.sounds_in_loop(span, length) {
+      every row in @clashes { not row.describes(chord, note.pitch) }
+    }
+  }
+}
+
+// Returns what's still sounding when a loop that ends here goes back to tick 0.
+internal fn Melody.held_over(self, end: Tick) -> Melody {
+  Melody { notes: @notes.filter_map(note => note.held_over(end)), clashes: @clashes }
 }
 
 // Returns the part of the note that sounds on from tick 0, if the loop ends partway through it.
 fn Note.held_over(self, end: Tick) -> Note? {
   if not @start < end < @start + @length { return none }
   Note { ..self, start: 0, length: @start + @length - end }
+}
+
+// One pass and what's held over into it are all that has to be checked.
+pub proof fn one_pass_is_enough(melody: Melody, chord: Chord, span: Span, end: Tick) {
+  require span.start < span.end <= end
+  claim melody.suits_in_loop(chord, span, end)
+    == (melody.suits(chord, span) and melody.held_over(end).suits(chord, span))
+
+  prove every note in melody.notes {
+    note.sounds_in_loop(span, end)
+      == (note.start < end and (note.sounds_after(0, span, end) or note.sounds_after(1, span, end)))
+  } by {
+    sounds_by_second_pass(note, span, end)
+  }
+}
+
+proof fn sounds_by_second_pass(note: Note, span: Span, end: Tick) {
+  require span.start < span.end <= end
+  claim note.sounds_in_loop(span, end)
+    == (note.start < end and (note.sounds_after(0, span, end) or note.sounds_after(1, span, end)))
 }
 
 fn Note.is_accent_in(self, span: Span) -> Bool {

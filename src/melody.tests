@@ -40,7 +40,8 @@ test "in a loop, a note that starts inside is played on every pass, for its full
   is_heard =
     note.start < 6 and List.filled_by(note.length, held => (note.start + held) % 6).has(tick)
 
-  melody = Melody { notes: [note], clashes: [:above_any_tone(1)] }.looped(6)
-  expect melody.clashes_with(Chord.parse("C"), Span { start: tick, end: tick + 1 })
+  melody = Melody { notes: [note], clashes: [:above_any_tone(1)] }
+  (chord, span) = (Chord.parse("C"), Span { start: tick, end: tick + 1 })
+  expect (melody.clashes_with(chord, span) or melody.held_over(6).clashes_with(chord, span))
     == (note.is_accented and is_heard)
 }

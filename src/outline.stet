@@ -73,12 +73,12 @@ pub spec fn Outline.accented_melody(self) -> Melody {
   Melody { ..@melody, notes }
 }
 
-// The melody that chords are judged by. In a loop, that includes what's held over from earlier
-// passes.
-pub spec fn Outline.heard_melody(self) -> Melody {
+// The chord clashes with no accented note that's heard during the span.
+pub spec fn Outline.suits(self, chord: Chord, span: Span) -> Bool {
   opaque
 
-  if @is_loop { @accented_melody().looped(@length()) } else { @accented_melody() }
+  melody = @accented_melody()
+  if @is_loop { melody.suits_in_loop(chord, span, @length()) } else { melody.suits(chord, span) }
 }
 
 // The anchors, just as they are, keep every promise that's made of a progression.

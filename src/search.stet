@@ -5,7 +5,7 @@ import ./chord { Chord }
 import ./duty { Duty }
 import ./explanation {
   belongs_under, brings_in_no_clash, has_leaf, has_true_causes, has_true_parents, is_made_by,
-  plays_every_leaf, shares_out_time, starts_with_anchors,
+  plays_every_leaf, shares_out_time, starts_with_anchors, time_stays_shared_out,
 }
 import ./outline { Outline, OutlineError, check_meter }
 import ./part { Harmony }
@@ -63,7 +63,7 @@ type Search {
   claim has_true_causes(@tree.nodes, @timeline.outline, @rules)
   claim has_true_parents(@tree.nodes, @timeline.outline)
   claim shares_out_time(@tree.nodes)
-  claim brings_in_no_clash(@tree.nodes, @timeline.outline.heard_melody())
+  claim brings_in_no_clash(@tree.nodes, @timeline.outline)
 
 pub fn run(outline: Outline, rules: [Rule], options: Options) -> Progression fails OutlineError {
   claim succeeds
@@ -92,9 +92,7 @@ pub fn run(outline: Outline, rules: [Rule], options: Options) -> Progression fai
     has_true_parents(result.tree.nodes, outline) and shares_out_time(result.tree.nodes)
   }
 
-  claim if succeeds {
-    brings_in_no_clash(result.tree.nodes, outline.heard_melody())
-  }
+  claim if succeeds { brings_in_no_clash(result.tree.nodes, outline) }
 
   check_meter(outline, options.grid)
   timeline = Timeline.new(outline, options.min_length)
@@ -303,6 +301,8 @@ fn Search.graft(edit self, at: Size, children: [Node]) -> Bool {
     }
   }
 
+  spec before = @tree.nodes
   @tree.add_children(host, children)
+  proof time_stays_shared_out(before, @tree.nodes, host)
   true
 }

@@ -3,7 +3,7 @@
 // search.
 
 import ./chord { Chord }
-import ./melody { Melody, Note }
+import ./melody { Melody, Note, one_pass_is_enough }
 import ./outline { Outline, OutlineError, boundaries_of }
 import ./ruler { Ruler }
 import ./span { Length, Span, Tick }
@@ -37,8 +37,7 @@ pub spec fn respects(timed: TimedChord, outline: Outline) -> Bool {
 
   start <= timed.span.start
     and timed.span.end <= start + anchor.length
-    and (timed.chord == anchor.chord
-      or (is_unmarked and outline.heard_melody().suits(timed.chord, timed.span)))
+    and (timed.chord == anchor.chord or (is_unmarked and outline.suits(timed.chord, timed.span)))
 }
 
 // The chord holds across no stronger tick than the one it starts on, unless it starts where its
@@ -56,11 +55,15 @@ pub type Timeline {
   pub readonly chords: List<TimedChord>,
   boundaries: List<Tick>,
   melody: Melody,
+  // In a loop, the notes that sound on over its start.
+  held_over: Melody?,
 }
   claim @ruler?.meter == @outline.meter
-  claim @melody == @outline.heard_melody()
+  claim @melody == @outline.accented_melody()
   claim @boundaries.size == @outline.anchors.size + 1
     and every index, tick in @boundaries { tick == @outline.start_of(index) }
+  claim @held_over
+    == if @outline.is_loop { @melody.held_over(@boundaries[@outline.anchors.size]) } else { none }
   claim tiles(@chords, 0, @outline.length())
   claim every timed in @chords { timed.span.length() >= @min_length }
   claim every timed in @chords { respects(timed, @outline) }
@@ -84,9 +87,10 @@ pub fn Timeline.new(outline: Outline, min_length: Length) -> Timeline fails Outl
   })
 
   ruler = outline.meter.map(meter => Ruler.new(meter))
-  var melody = accent_melody(outline, ruler)
-  if outline.is_loop { melody = melody.looped(boundaries[outline.anchors.size]) }
-  Timeline { outline, min_length, ruler, chords, boundaries, melody }
+  melody = accent_melody(outline, ruler)
+  end = boundaries[outline.anchors.size]
+  held_over: Melody? = if outline.is_loop { melody.held_over(end) } else { none }
+  Timeline { outline, min_length, ruler, chords, boundaries, melody, held_over }
 }
 
 fn accent_melody(outline: Outline, ruler: Ruler?) -> Melody {
@@ -126,10 +130,18 @@ pub fn Timeline.replace(edit self, at: Size, children: [Node], first: NodeId) ->
       before
     }
 
+  claim if result {
+    tiles(
+      timed_chords(children, before[at].anchor, first),
+      before[at].span.start,
+      before[at].span.end,
+    )
+  }
+
   // Only what's kept of the old chord may clash.
   claim if result {
     every child in children {
-      keeps(child, before[at]) or @outline.heard_melody().suits(child.harmony.chord, child.span)
+      keeps(child, before[at]) or @outline.suits(child.harmony.chord, child.span)
     }
   }
 
@@ -187,5 +199,15 @@ fn Timeline.allows(self, child: Node, replaced: TimedChord) -> Bool {
   if keeps(child, replaced) { return true }
 
   is_marked = @outline.anchors[replaced.anchor].marks.any(mark => span.has(start + mark))
-  (chord == replaced.chord or not is_marked) and not @melody.clashes_with(chord, span)
+  (chord == replaced.chord or not is_marked) and not @clashes(chord, span)
+}
+
+fn Timeline.clashes(self, chord: Chord, span: Span) -> Bool {
+  claim if span.start < span.end <= @outline.length() {
+    result == not @outline.suits(chord, span)
+  } by {
+    one_pass_is_enough(@melody, chord, span, @boundaries[@outline.anchors.size])
+  }
+
+  @melody.clashes_with(chord, span) or @held_over?.clashes_with(chord, span) == true
 }
