@@ -107,15 +107,7 @@ pub proof fn one_pass_is_enough(melody: Melody, chord: Chord, span: Span, end: T
   prove every note in melody.notes {
     note.sounds_in_loop(span, end)
       == (note.start < end and (note.sounds_after(0, span, end) or note.sounds_after(1, span, end)))
-  } by {
-    sounds_by_second_pass(note, span, end)
   }
-}
-
-proof fn sounds_by_second_pass(note: Note, span: Span, end: Tick) {
-  require span.start < span.end <= end
-  claim note.sounds_in_loop(span, end)
-    == (note.start < end and (note.sounds_after(0, span, end) or note.sounds_after(1, span, end)))
 }
 
 fn Note.is_accent_in(self, span: Span) -> Bool {
