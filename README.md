@@ -48,6 +48,7 @@ Time is in whole **ticks**, which can be beats, as above, or anything finer. Pit
 - **Anchors** follow one another. Each has to sound on its `marks`, which count from its own start and are `[0]` by default. Mark the last tick too if the piece has to end on that chord. An anchor with no marks may be replaced altogether.
 - **The melody** is optional. A row of its clash table forbids an accented note that's `:above_any_tone(semitones)` of a chord, `:above_root(quality, semitones)`, or `:outside_chord`.
 - **The meter** is optional too, and is described below.
+- **`is_loop`** is off by default. It lets the end lead back to the start, and is also described below.
 - **Chords** are a root such as `F#` or `Bb`, alone or with one of `m dim aug sus2 sus4 6 m6 7 7sus4 maj7 m7 mmaj7 m7b5 dim7 9 maj9 m9`. **Scales** are a tonic and `major`, `minor`, `harmonic minor`, `melodic minor`, `dorian`, `phrygian`, `lydian`, `mixolydian` or `locrian`. Build any other from its semitones, as in `Scale { tonic: 2, mode: Intervals.of([0, 3, 5, 7, 10]) }`, where 0 is C.
 
 | Option | Meaning | Default |
@@ -102,6 +103,41 @@ The third chord is at bar 1, beat 3.
 - **`progression.position(timed)`** is a chord's `bar`, its `beat` and the `ticks` past that beat. Bars and beats count from 1, and a pickup is in bar 0.
 - **`progression.chart()`** has a cell for each beat, which lists the chords that start in it, as in `C,Am`, or is a dot. Without a meter, it and `position` return none.
 
+## Looping
+If an outline is played round and round, say so with `is_loop`, and the rules can write its turnaround:
+
+```stet
+import music/elaborate { Anchor, Chord, Meter, Options, Outline, Scale, Section }
+import music/elaborate/presets
+
+fn main() {
+  cue = Outline {
+    scale: Scale.parse("A minor"),
+    anchors: [
+      Anchor { chord: Chord.parse("Am"), length: 4 },
+      Anchor { chord: Chord.parse("F"), length: 4 },
+      Anchor { chord: Chord.parse("Dm"), length: 8 },
+    ],
+    meter: Meter { sections: [Section { beat: 1, groups: [2, 2] }] },
+    is_loop: true,
+  }
+
+  options = Options { busyness: 5, min_length: 2, seed: 1 }
+  progression = elaborate.expand(cue, presets.jazz, options)
+  if progression.chart() is some(chart) { Console.print(chart) }
+  if progression.chords.last() is some(last) { Console.print(progression.explain(last)) }
+}
+```
+```text
+| Am . . . | F . . . | Dm . . . | Bm7b5 . E7 . |
+Am (anchor) > E7 (two-five)
+```
+
+- **The first chord comes after the last.** A rule may prepare it at the end of the last chord's time, with the same odds as between any two neighbors, and it counts as a repeat if it repeats the last. A loop of one chord follows itself.
+- **A turnaround isn't promised.** If no rule prepares the start, there's none. A mark on the last tick keeps one out.
+- **The tune loops too.** Each note that starts inside the outline is played every time, for its full length, so an accented note that's held past the end can clash with the first chords.
+- **You get one pass,** which is what `busyness`, positions and the chart count. Tick 0 follows the last tick, even if it's in a pickup, and the bars start afresh from there.
+
 ## Writing rules
 `presets` has the sets `diatonic`, `pop` and `jazz`, and each of their rules by name. Join lists to add your own, as in `presets.pop + [backdoor]`.
 
@@ -130,16 +166,16 @@ The chord that a rule is applied to is its *target*. `degrees` and `qualities` l
 | `share` | 1, or more for a larger share of the time |
 
 ## What's proved
-These hold for every outline, meter, set of rules and seed:
+These hold for every outline, meter, set of rules and seed, in a loop or not:
 - The chords follow one another with no gap or overlap, and their durations add up exactly to the outline's length.
 - Each anchor chord sounds on each of its marks.
 - With a meter, no chord holds across a stronger tick than the one it starts on, unless it starts where one of your anchors starts.
-- No chord clashes with an accented note that sounds during it, by any row of your table and in any octave, whether you flagged the note or the meter accents it. The exception is an anchor's own chord in that anchor's time, which a rule may keep. No node that the tree calls a preparation or a replacement clashes, even if it's that same chord.
+- No chord clashes with an accented note that sounds during it, by any row of your table and in any octave, whether you flagged the note or the meter accents it. In a loop, that includes a note that's held over from any earlier pass. The exception is an anchor's own chord in that anchor's time, which a rule may keep. No node that the tree calls a preparation or a replacement clashes, even if it's that same chord.
 - No chord is shorter than `min_length`.
 - There are no more chords than `busyness`, unless the anchors alone are more, and `shortfall` is exactly how many are missing.
 - `expand` ends. It fails just when an anchor is shorter than `min_length`, a mark is outside its anchor, the outline is longer than 2^56 ticks, a meter's beat or pickup is off the grid, or its pickup is a whole bar or more.
 - Each chord's node is a leaf of the tree, with that chord and that span, and every leaf is played.
-- The tree starts with your anchors. A node's children fill its time exactly, and each was made from it, or prepares the chord that starts where it ends.
+- The tree starts with your anchors. A node's children fill its time exactly, and each was made from it, or prepares the chord that starts where it ends. The end of a loop counts as tick 0.
 - Each chord's `chain` starts with one of your anchor chords and ends with that chord. Every link after the first names one of your rules, whose `qualities` and `degrees` allow the link before it, and one of whose parts builds this link's chord and key from that one. Which chord a part builds, and which degree a root is on, are only tested.
 
 Checking a meter, and finding a tick's strength or position in it, never panic, however large its numbers. That placing the cuts and writing a chart don't is only tested.
@@ -150,8 +186,8 @@ For every chord, `pitches` and `voicing` have all of its notes and no others. A 
 On examples:
 - Which chord and key each kind of part builds, and what each preset does.
 - Reading and spelling chords and scales, and the text that `explain` and `tree_text` write.
-- What the errors say, and that without a meter a seed gives what it always has.
-- That weights and `substitution_percent` give the right odds, and that each new chord gets its chance of substitution.
+- What the errors say, and that a seed gives what it always has if there's no loop.
+- That weights and `substitution_percent` give the right odds, for a turnaround too, and that each new chord gets its chance of substitution.
 
 On generated scales: that a part counts steps along its key, and stacks every other note for a triad or a seventh. On every named mode and tonic: that the roots are spelled one to a letter where they can be.
 
@@ -162,6 +198,7 @@ On generated outlines, meters and rules too, by an audit that replays each expan
 - That there's a shortfall only when no rule fits, and that the longest chord is divided first.
 - That a substitution never adds a repeat, and a division does so only as a last resort.
 - That later rules don't undo a preparation, even once it has been substituted.
+- That in all of those, a loop's last chord and its first are neighbors like any other two.
 - That the same seed gives the same progression, and that `expand` doesn't panic.
 
 Indexes and arithmetic that aren't proved safe are checked at run time.
@@ -169,4 +206,4 @@ Indexes and arithmetic that aren't proved safe are checked at run time.
 ## Speed
 With the presets, 32 bars take about a millisecond, and an hour of music (7,200 chords and as many notes) takes under half a second. Twice the length takes up to four times as long, even with no melody, so expand anything much longer in sections. The time can also grow with the square of the number of rules: 32 bars take up to 10 ms with 100 rules, and 100 ms with 400.
 
-With a meter, the times are about the same, and an anchor's length makes no difference. Only a chart grows with the number of beats: a million take about 70 ms and 2.5 MB, and there's no limit, so don't ask for one of billions.
+With a meter or in a loop, the times are about the same, and an anchor's length makes no difference. Only a chart grows with the number of beats: a million take about 70 ms and 2.5 MB, and there's no limit, so don't ask for one of billions.

@@ -1,4 +1,4 @@
-import elaborate { Length, Melody, Meter, Note, Options, Outline, Position, Rule, Tick }
+import elaborate { Length, Melody, Meter, Note, Options, Outline, Position, Rule, Scale, Tick }
 import ../presets { dominant, falling_third, neighbor, repeat, third_below, two_five }
 import ./helpers { anchor, as_loop, bars_of, in_c, in_meter, outcomes }
 
@@ -181,4 +181,12 @@ test "when it isn't a loop, a seed gives what it gave before there were loops" {
 
   options = Options { busyness: 8, min_length: 1, seed }
   expect "{elaborate.expand(outline, presets.pop + presets.jazz, options)}" == chords
+}
+
+test "the README's loop gives the turnaround that it shows" {
+  anchors = [anchor("Am", 4), anchor("F", 4), anchor("Dm", 8)]
+  cue = Outline { scale: Scale.parse("A minor"), anchors, meter: bars_of([2, 2]), is_loop: true }
+  progression = elaborate.expand(cue, presets.jazz, Options { busyness: 5, min_length: 2, seed: 1 })
+  expect progression.chart() == "| Am . . . | F . . . | Dm . . . | Bm7b5 . E7 . |"
+  expect progression.explain(progression.chords[4]) == "Am (anchor) > E7 (two-five)"
 }
