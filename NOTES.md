@@ -34,9 +34,7 @@ None.
 - Each anchor, and each chord that a division makes, gets one chance of substitution. A substitute gets no other until it's divided.
 - Once a chord has been prepared, it isn't substituted, and a `:replace` rule has to begin with it. A `:replace` rule that divides a preparation has to end with it. That goes for every piece that's kept of either. More preparations may still come between the two.
 - A preparation that fits both at the start of a chord and at its end, before the next chord, is as likely in either place.
-- In a loop, the first chord comes after the last, so it can be prepared at the end of the last chord's time, and it's a repeat if it repeats the last. Nothing is added just because an outline is a loop.
 - A loop of one chord follows itself. So it's already a repeat, and a division that leaves just one repeat, as C F C does, doesn't add one.
-- In a loop, tick 0 follows the last tick, even if it's in a pickup, and the bars start afresh from there. The result is one pass, which is what busyness, positions and the chart count.
 - In a loop, a note that's held past the end sounds on from tick 0 for the rest of its length, even through whole passes. It's accented there just if it was where it started. A note that starts at or after the end isn't played.
 - A preparation's chain starts at the anchor that it leads toward, even if it took its time from the anchor before. The tree shows whose time it took.
 - A rule doesn't apply if it counts steps from a root that's outside its key, or builds a triad or a seventh on one. `:of_target` needs a chord with a third and a perfect fifth.

@@ -134,7 +134,7 @@ Am (anchor) > E7 (two-five)
 ```
 
 - **The first chord comes after the last.** A rule may prepare it at the end of the last chord's time, with the same odds as between any two neighbors, and it counts as a repeat if it repeats the last. A loop of one chord follows itself.
-- **A turnaround isn't promised.** If no rule prepares the start, there's none. A mark on the last tick keeps one out.
+- **A turnaround isn't promised.** If no rule prepares the start, there's none.
 - **The tune loops too.** Each note that starts inside the outline is played every time, for its full length, so an accented note that's held past the end can clash with the first chords.
 - **You get one pass,** which is what `busyness`, positions and the chart count. Tick 0 follows the last tick, even if it's in a pickup, and the bars start afresh from there.
 
