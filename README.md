@@ -166,19 +166,27 @@ The chord that a rule is applied to is its *target*. `degrees` and `qualities` l
 | `share` | 1, or more for a larger share of the time |
 
 ## What's proved
-These hold for every outline, meter, set of rules and seed, in a loop or not:
-- The chords follow one another with no gap or overlap, and their durations add up exactly to the outline's length.
-- Each anchor chord sounds on each of its marks.
-- With a meter, no chord holds across a stronger tick than the one it starts on, unless it starts where one of your anchors starts.
-- No chord clashes with an accented note that sounds during it, by any row of your table and in any octave, whether you flagged the note or the meter accents it. In a loop, that includes a note that's held over from any earlier pass. The exception is an anchor's own chord in that anchor's time, which a rule may keep. No node that the tree calls a preparation or a replacement clashes, even if it's that same chord.
-- No chord is shorter than `min_length`.
-- There are no more chords than `busyness`, unless the anchors alone are more, and `shortfall` is exactly how many are missing.
-- `expand` ends. It fails just when an anchor is shorter than `min_length`, a mark is outside its anchor, the outline is longer than 2^56 ticks, a meter's beat or pickup is off the grid, or its pickup is a whole bar or more.
-- Each chord's node is a leaf of the tree, with that chord and that span, and every leaf is played.
-- The tree starts with your anchors. A node's children fill its time exactly, and each was made from it, or prepares the chord that starts where it ends. The end of a loop counts as tick 0.
-- Each chord's `chain` starts with one of your anchor chords and ends with that chord. Every link after the first names one of your rules, whose `qualities` and `degrees` allow the link before it, and one of whose parts builds this link's chord and key from that one. Which chord a part builds, and which degree a root is on, are only tested.
+These hold whenever `expand` returns, for every outline, meter, set of rules and seed, in a loop or not.
 
-Checking a meter, and finding a tick's strength or position in it, never panic, however large its numbers. That placing the cuts and writing a chart don't is only tested.
+The chords:
+- They follow one another with no gap or overlap, and their durations add up exactly to the outline's length.
+- Each anchor chord sounds on each of its marks.
+- No chord is shorter than `min_length`.
+- No chord that a rule brings in clashes, by your table, with an accented note that sounds during it. That covers notes in any octave, those that the meter accents, and those that a loop holds over from any earlier pass. Only your own anchors, and what's left of them, can clash.
+- With a meter, no chord holds across a stronger tick than the one it starts on, unless it starts where one of your anchors starts.
+- There are no more chords than `busyness`, unless the anchors alone are more, and `shortfall` is exactly how many are missing. That it falls short only when no rule fits is only tested.
+
+Their explanations:
+- The tree starts with your anchors, and its leaves are exactly the chords that are played.
+- A node's children fill its time exactly. Each was made from that node, or prepares a chord that starts where the node ends, which at the end of a loop is tick 0. That a preparation still leads to its chord in the finished progression is only tested.
+- Each chord's `chain` starts with one of your anchor chords and ends with that chord. Each later link is built from the one before it by a part of the rule that it names, and that rule's `qualities` and `degrees` allow it. Which chord a part builds, and which degree a root is on, are only tested.
+
+`expand` never runs forever. It refuses an outline if, and only if:
+- an anchor is shorter than `min_length`, or has a mark outside it
+- the outline is longer than 2^56 ticks
+- a meter's beat or pickup is off the grid, or its pickup is a whole bar or more
+
+Checking a meter, and finding a tick's strength or position in it, never panic, however large its numbers. That the rest of `expand` doesn't panic is only tested, and the same goes for `chart`.
 
 For every chord, `pitches` and `voicing` have all of its notes and no others. A voicing starts on the first root at or above `lowest`, and rises within an octave.
 
