@@ -226,6 +226,11 @@ fn Audit.check_step(self, stage: Stage, at: Size, children: [Node]) {
   rule = @rule_named(children[0].cause?.rule else panic("a child has a cause"))
   adds_repeat = stage.adds_repeat(at, children.map(child => child.harmony.chord))
   expect rule.action == :precede or stage.may_replace(at, children.map(child => child.harmony))
+  if children.last_where(child => child.cause?.role == :prepares) is some(last) {
+    node = last.cause?.source else panic("a preparation has a cause")
+    target = Target { node, is_next: children[0].is_continuation() }
+    expect stage.may_prepare(at, target, last.harmony.chord)
+  }
 
   if children.size == 1 {
     expect not adds_repeat and not is_substitute(stage.nodes, stage.playing[at])
@@ -264,7 +269,12 @@ fn Audit.division(self, stage: Stage, at: Size, rule: Rule, target: Target) -> L
 
   harmony = stage.node_at(at).harmony
   built = try rule.build(stage.nodes[target.node].harmony, @outline.scale)
-  if rule.action == :replace and not stage.may_replace(at, built) { return none }
+  is_allowed = match rule.action {
+    :precede => stage.may_prepare(at, target, built[built.size - 1].chord)
+    :replace => stage.may_replace(at, built)
+  }
+
+  if not is_allowed { return none }
 
   for index, (chord, span) in pieces {
     is_kept = match rule.action {
@@ -281,6 +291,10 @@ fn Audit.division(self, stage: Stage, at: Size, rule: Rule, target: Target) -> L
 }
 
 fn Stage.node_at(self, at: Size) -> read Node { @nodes[@playing[at]] }
+
+fn Stage.node_before(self, at: Size) -> NodeId? {
+  if @is_loop and at == 0 { @playing.last() } else { @playing.get(at - 1) }
+}
 
 fn Stage.node_after(self, at: Size) -> NodeId? {
   if @is_loop and at == @playing.size - 1 { @playing[0] } else { @playing.get(at + 1) }
@@ -316,6 +330,22 @@ fn Stage.may_replace(self, at: Size, built: [Harmony]) -> Bool {
   harmony = @node_at(at).harmony
   if built[0] != harmony and is_prepared(@nodes, @playing[at]) { return false }
   built.size == 1 or built[built.size - 1] == harmony or not is_preparation(@nodes, @playing[at])
+}
+
+// Says whether a preparation that ends with this chord may follow the chord that would be before
+// it.
+fn Stage.may_prepare(self, at: Size, target: Target, last: Chord) -> Bool {
+  before = (if target.is_next { @playing[at] } else { @node_before(at) }) else return true
+  if not is_leading_dominant(@nodes, before) { return true }
+
+  prepared = @nodes[target.node].harmony.chord
+  is_dominant(last) or (is_dominant(prepared) and is_above(last.root, prepared.root, 7))
+}
+
+pub fn is_dominant(chord: Chord) -> Bool { ["C7", "C9"].has(Chord { ..chord, root: 0 }.symbol()) }
+
+pub fn is_leading_dominant(nodes: [Node], id: NodeId) -> Bool {
+  is_dominant(nodes[id].harmony.chord) and is_preparation(nodes, id)
 }
 
 fn is_prepared(nodes: [Node], id: NodeId) -> Bool {

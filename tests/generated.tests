@@ -1,12 +1,12 @@
 import elaborate {
-  Anchor, Borrowing, Clash, Intervals, Melody, Meter, Note, Options, Outline, Part, Root, Rule,
-  Scale, Share, Tones,
+  Anchor, Borrowing, Clash, Intervals, Melody, Meter, Note, Options, Outline, Part, Progression,
+  Root, Rule, Chord, Scale, Share, TimedChord, Tones,
 }
 import random
 import ../modes
 import ../presets
 import ../qualities
-import ./audit { audit }
+import ./audit { audit, is_dominant, is_leading_dominant }
 import ./counting { draw_meter }
 import ./helpers { anchor, in_c, in_meter }
 
@@ -97,6 +97,46 @@ test "a user's own rules and scales keep every rule, under a melody" {
   })
 
   audit_each_form(edit rng, outline, rules, seed)
+}
+
+test "rules that are full of dominants, and of chords like them, keep every rule" {
+  seed = each(0..300)
+  var rng = random.new(seed)
+  outline = draw_outline(edit rng)
+  kinds = [qualities.dominant7, qualities.dominant9, qualities.suspended7, qualities.minor7]
+  rules = List.filled_by(rng.between(2, 6), index => Rule {
+    name: "rule {index}",
+    action: if rng.chance(0.7) { :precede } else { :replace },
+    parts: List.filled_by(rng.between(1, 2), _ => Part {
+      root: :semitones([0, 2, 5, 6, 7][rng.below(5)]),
+      tones: if rng.chance(0.2) { :same } else { :quality(kinds[rng.below(4)]) },
+    }),
+  })
+
+  audit_each_form(edit rng, outline, rules, seed)
+}
+
+// This listens to the finished progression, where the audit judges each step on the way there.
+test "a dominant goes to its chord, to another dominant, or to one that prepares a dominant" {
+  seed = each(0..200)
+  var rng = random.new(seed)
+  outline = Outline { ..draw_outline(edit rng), is_loop: each(false, true) }
+  rules = (presets.pop + [presets.related_two]).filter(rule => rule.action == :precede)
+  progression = elaborate.expand(outline, rules, draw_options(edit rng, seed))
+
+  for at, timed in progression.chords {
+    if not is_leading_dominant(progression.tree.nodes, timed.node) { continue }
+
+    next = progression.chords[(at + 1) % progression.chords.size]
+    expect next.chord == prepared_by(progression, timed)
+      or is_dominant(next.chord)
+      or (prepared_by(progression, next) is some(further) and is_dominant(further))
+  }
+}
+
+fn prepared_by(progression: Progression, timed: TimedChord) -> Chord? {
+  chain = progression.chain(timed)
+  chain.get(chain.size - 2)?.harmony.chord
 }
 
 // The busyness is small only because time and memory grow with it.
