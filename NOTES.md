@@ -11,7 +11,8 @@ None.
 6. Every chord's explanation is true: its chain of rules leads from one of my anchors to that chord.
 7. With a meter, no chord holds across a stronger tick than the one it starts on, unless it starts where one of my anchors starts.
 8. In a loop, the last chord and the first are neighbors like any other two.
-9. An outline that isn't a loop gives, for every seed, what it gave before there were loops, as fast.
+9. An outline that isn't a loop gives, for every seed, what it gave before there were loops, as fast, unless that took a step which rule 10 forbids.
+10. Once a dominant leads to a chord, later preparations don't take its resolution away.
 
 ## Other rules
 - Busyness is the number of chords in the whole progression. If the rules run out first, the sparser progression is returned with its `shortfall`.
@@ -32,9 +33,10 @@ None.
 - An accented note counts for as long as it's held, in any octave. The table is taken literally, so `:above_any_tone(1)` forbids C over Cmaj7.
 - A chord with the same root as the one before it, and no new note, is a repeat. A division adds a repeat only when no other division fits anywhere, and a substitution never adds one. Ending one repeat while starting another doesn't add one, so G7 G7 Db7 can become G7 Db7 Db7. A repeat counts toward the busyness.
 - Each anchor, and each chord that a division makes, gets one chance of substitution. A substitute gets no other until it's divided.
-- Once a chord has been prepared, it isn't substituted, and a `:replace` rule has to begin with it. A `:replace` rule that divides a preparation has to end with it. That goes for every piece that's kept of either. More preparations may still come between the two.
+- Once a chord has been prepared, it isn't substituted, and a `:replace` rule has to begin with it. A `:replace` rule that divides a preparation has to end with it. That goes for every piece that's kept of either. More preparations may still come between the two, as far as the next rule allows.
+- A dominant is a 7 or 9 chord. It leads if it's a preparation, a substitute for one, or a kept piece of either. A later rule's preparation fits directly after a leading dominant only if its last chord is a dominant too, or has its root a perfect fifth above a dominant that it prepares. That doesn't limit `:replace` rules.
 - A preparation that fits both at the start of a chord and at its end, before the next chord, is as likely in either place.
-- A loop of one chord follows itself. So it's already a repeat, and a division that leaves just one repeat, as C F C does, doesn't add one.
+- A loop of one chord follows itself. So it's already a repeat, and a division that leaves just one repeat, as C F C does, doesn't add one. Such a loop may end on its own chord.
 - In a loop, a note that's held past the end sounds on from tick 0 for the rest of its length, even through whole passes. It's accented there just if it was where it started. A note that starts at or after the end isn't played.
 - A preparation's chain starts at the anchor that it leads toward, even if it took its time from the anchor before. The tree shows whose time it took.
 - A rule doesn't apply if it counts steps from a root that's outside its key, or builds a triad or a seventh on one. `:of_target` needs a chord with a third and a perfect fifth.

@@ -155,7 +155,7 @@ const backdoor: Rule = Rule {
 ```
 
 The chord that a rule is applied to is its *target*. `degrees` and `qualities` limit which chords those can be, and `weight` says how often the rule is chosen among those that fit.
-- `:precede` puts the parts just before the target, in the start of its time or the end of the previous chord's. The chord that gives up the time keeps `kept_share` shares of it.
+- `:precede` puts the parts just before the target, in the start of its time or the end of the previous chord's. The chord that gives up the time keeps `kept_share` shares of it. Later preparations may come in between, but they can't take away the resolution of a 7 or 9 chord that leads to the target: E7 Am may become E7 Bm7b5 E7 Am, but not E7 Em Am. NOTES.md has the exact rule.
 - `:replace` shares all of the target's time among the parts. `Part {}` is the target itself. With one part, the rule is a substitution.
 
 | A part's | Choices, with the default first |
@@ -194,7 +194,7 @@ For every chord, `pitches` and `voicing` have all of its notes and no others. A 
 On examples:
 - Which chord and key each kind of part builds, and what each preset does.
 - Reading and spelling chords and scales, and the text that `explain` and `tree_text` write.
-- What the errors say, and that a seed gives what it always has if there's no loop.
+- What the errors say, and that a seed gives what it always has, if there's no loop and it never took a dominant's resolution away.
 - That weights and `substitution_percent` give the right odds, for a turnaround too, and that each new chord gets its chance of substitution.
 
 On generated scales: that a part counts steps along its key, and stacks every other note for a triad or a seventh. On every named mode and tonic: that the roots are spelled one to a letter where they can be.
@@ -205,7 +205,7 @@ On generated outlines, meters and rules too, by an audit that replays each expan
 - That a rule's chords are all there, in order, and cut at the nearest ticks on the grid, or where the meter puts them.
 - That there's a shortfall only when no rule fits, and that the longest chord is divided first.
 - That a substitution never adds a repeat, and a division does so only as a last resort.
-- That later rules don't undo a preparation, even once it has been substituted.
+- That later rules don't undo a preparation, even once it has been substituted, and that later preparations leave a leading dominant its resolution.
 - That in all of those, a loop's last chord and its first are neighbors like any other two.
 - That the same seed gives the same progression, and that `expand` doesn't panic.
 

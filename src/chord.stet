@@ -56,6 +56,10 @@ internal fn Chord.repeats(self, previous: Chord) -> Bool {
   @root == previous.root and @quality.semitones().all(distance => previous.quality.has(distance))
 }
 
+internal fn Chord.is_dominant(self) -> Bool {
+  @quality == qualities.dominant7 or @quality == qualities.dominant9
+}
+
 pub fn Chord.pitches(self) -> Set<PitchClass> {
   claim every pitch: PitchClass { result.has(pitch) == @includes(pitch) }
 

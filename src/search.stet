@@ -237,11 +237,23 @@ fn Search.apply(edit self, at: Size, rewrite: Rewrite, may_repeat: Bool) -> Bool
   children = rewrite.children(@tree, @timeline.outline.scale, rhythm) else return false
   if not may_repeat and @adds_repeat(at, children) { return false }
   if not @duties[rewrite.host].allows(rewrite.rule.action, children) { return false }
+  if @takes_resolution(at, rewrite, children) { return false }
   if not @graft(at, children) { return false }
 
   if rewrite.rule.action == :precede { @duties[rewrite.target].is_awaited = true }
   @duties.append(@duties[rewrite.host].handed_to(children))
   true
+}
+
+// Says whether the children have a preparation that would keep a dominant from resolving.
+fn Search.takes_resolution(self, at: Size, rewrite: Rewrite, children: [Node]) -> Bool {
+  last = children.last_where(child => child.cause?.role == :prepares) else return false
+
+  // A preparation for the next chord comes after what's kept of this one.
+  before = @timeline.wrap(if rewrite.is_for_next { at } else { at - 1 }) else return false
+  timed = @timeline.chords[before]
+  target = @tree.nodes[rewrite.target].harmony.chord
+  not @duties[timed.node].allows_after(timed.chord, last.harmony.chord, target)
 }
 
 fn Search.adds_repeat(self, at: Size, children: [Node]) -> Bool {
