@@ -1,0 +1,31 @@
+import elaborate { Anchor, Options, Outline, Progression, Rule, Scale }
+import ../presets { dominant, two_five }
+import ./helpers { anchor, in_c }
+
+// These outlines give the same chords for every seed.
+fn expanded(scale: Str, anchors: [Anchor], rules: [Rule], busyness: Size) -> Progression {
+  options = Options { busyness, min_length: 1, substitution_percent: 0, seed: each(0..10) }
+  elaborate.expand(Outline { scale: Scale.parse(scale), anchors }, rules, options)
+}
+
+test "the two of a tritone substitute is flat, as the substitute is" {
+  outline = in_c([anchor("C", 8), anchor("C", 4)])
+  options = Options { busyness: 4, min_length: 1, seed: 22 }
+  progression = elaborate.expand(outline, presets.jazz, options)
+  expect "{progression}" == "C:2 Abm7:2 Db7:4 C:4"
+  expect progression.explain(progression.chords[1])
+    == "C (anchor) > G7 (dominant) > Db7 (tritone substitute) > Abm7 (related two)"
+}
+
+test "a preparation takes the letter a fifth or a second above its chord's" {
+  expect "{expanded("C major", [anchor("C", 8), anchor("B7", 1)], [dominant], 3)}"
+    == "C:4 F#7:4 B7:1"
+  expect "{expanded("C major", [anchor("C", 8), anchor("F#m", 1)], [two_five], 4)}"
+    == "C:4 G#m7b5:2 C#7:2 F#m:1"
+}
+
+test "a borrowed key is written like the chord that it's built on" {
+  progression = expanded("Db major", [anchor("Db", 8), anchor("Gb", 1)], [dominant], 3)
+  expect "{progression}" == "Db:4 Db7:4 Gb:1"
+  expect progression.explain(progression.chords[1]) == "Gb (anchor) > Db7 (dominant, in Gb major)"
+}
