@@ -5,6 +5,7 @@ import elaborate {
   Chord, Clash, Harmony, Node, NodeId, Note, Options, Outline, Progression, Rule, Span, Tick,
 }
 import ./counting { Pulse }
+import ./lettering { check_text }
 
 type Audit {
   outline: Outline,
@@ -29,6 +30,7 @@ pub fn audit(outline: Outline, rules: [Rule], options: Options) {
   checks.check_marks()
   checks.check_tree()
   checks.check_history()
+  check_text(checks.result, rules)
   expect elaborate.expand(outline, rules, options).tree.nodes == checks.result.tree.nodes
 }
 
