@@ -13,6 +13,7 @@ None.
 8. In a loop, the last chord and the first are neighbors like any other two.
 9. An outline that isn't a loop gives, for every seed, what it gave before there were loops, as fast, unless that took a step which rule 10 forbids.
 10. Once a dominant leads to a chord, later preparations don't take its resolution away.
+11. Spelling changes only text: never a pitch, a cut, or whether a key counts as borrowed.
 
 ## Other rules
 - Busyness is the number of chords in the whole progression. If the rules run out first, the sparser progression is returned with its `shortfall`.
@@ -42,4 +43,3 @@ None.
 - A rule doesn't apply if it counts steps from a root that's outside its key, or builds a triad or a seventh on one. `:of_target` needs a chord with a third and a perfect fifth.
 - Parallel keys with the same number of notes match degree for degree, so Am in C major becomes Ab in C minor.
 - A voicing isn't kept within MIDI's range, so a `lowest` above 105 can give notes above 127.
-- Symbols are spelled for the outline's scale, but never as Cb, E# or a double accidental.

@@ -64,6 +64,30 @@ Time is in whole **ticks**, which can be beats, as above, or anything finer. Pit
 ## What you get
 Each of `progression.chords` has a `span` and a `chord`. `chord.pitches()` is its set of pitch classes, and `chord.voicing(lowest)` its MIDI notes. `progression.chain(timed)` returns the nodes that lead from an anchor to that chord, each with its rule and key, and `explain` writes them as a line. `progression.tree` has every node, and `tree_text()` draws it.
 
+## How chords are written
+The progression, its chart, its explanations and its tree all write a chord the same way, and `progression.symbol(timed)` returns that symbol. Use it to show a chord, since a bare chord has no key and always prints with flats:
+
+```stet
+import music/elaborate { Anchor, Chord, Options, Outline, Scale }
+
+fn main() {
+  anchors: List<Anchor> = [Anchor { chord: Chord.parse("F#m"), length: 4 }]
+  outline = Outline { scale: Scale.parse("D major"), anchors }
+  progression = elaborate.expand(outline, [], Options { busyness: 1, min_length: 1 })
+  for timed in progression.chords {
+    Console.print("{progression.symbol(timed)}, and not {timed.chord}")
+  }
+}
+```
+```text
+F#m, and not Gbm
+```
+
+- **A preparation follows its chord** if its root is outside your scale, and is a perfect fifth or a whole tone above that chord's. It then takes the letter a fifth or a second above that chord's, as in `F#7 B7` and `Abm7 Db7`, and so does each piece that's kept of it.
+- **Your scale alone spells every other chord,** whatever its neighbors are and however you typed it. That includes anchors and substitutes, so in C major the anchors F#7 and B7 come back as `Gb7 B7`.
+- **Cb, Fb, E#, B# and double accidentals are never written.** The scale spells a preparation that would need one.
+- **A borrowed key's tonic** is written like the chord that the key is built on, or like the tonic of the key that it's parallel to. A node's `notation` records how its root and that tonic are written, which its bare `harmony` doesn't know.
+
 ## Following a meter
 Without a meter, cuts ignore barlines. Here is a waltz with a pickup of one beat:
 
@@ -207,6 +231,7 @@ On generated outlines, meters and rules too, by an audit that replays each expan
 - That a substitution never adds a repeat, and a division does so only as a last resort.
 - That later rules don't undo a preparation, even once it has been substituted, and that later preparations leave a leading dominant its resolution.
 - That in all of those, a loop's last chord and its first are neighbors like any other two.
+- That the progression, its chart, its explanations, its tree and `symbol` all spell each chord and key as described above, with its true pitch.
 - That the same seed gives the same progression, and that `expand` doesn't panic.
 
 Indexes and arithmetic that aren't proved safe are checked at run time.

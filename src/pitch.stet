@@ -68,6 +68,21 @@ pub fn pitch_name(pitch: PitchClass, spelling: Spelling) -> Text {
   }
 }
 
+// Returns the pitch's place on the line of fifths, among the twelve from `lowest` up. G is at 1, F
+// sharp at 6 and G flat at -6.
+pub fn fifths_above_c(pitch: PitchClass, lowest: Int) -> Int {
+  lowest + pitch_class(7 * pitch - lowest)
+}
+
+// Returns the place of the name that the pitch has in this spelling.
+pub fn fifths_of(pitch: PitchClass, spelling: Spelling) -> Int {
+  fifths_above_c(pitch, if spelling == :sharps { -1 } else { -6 })
+}
+
+pub fn spelling_at(fifths: Int) -> Spelling {
+  if fifths > 0 { :sharps } else { :flats }
+}
+
 // Reads a name such as "C", "F#" or "Bb" from the start of the text, and returns the rest with it.
 pub fn read_pitch(text: Str) -> (PitchClass, Str)? {
   letter = text.first_bytes(1)

@@ -20,9 +20,12 @@ pub data Progression {
 // Writes each chord with its length, as in "C:4 G7:2 C:2".
 pub Progression is Shown {
   fn text(self) -> Text {
-    @chords.map(timed => "{@scale.symbol_of(timed.chord)}:{timed.span.length()}").join(" ")
+    @chords.map(timed => "{@symbol(timed)}:{timed.span.length()}").join(" ")
   }
 }
+
+// Returns one of this progression's chords as its text, its chart and its explanations write it.
+pub fn Progression.symbol(self, timed: TimedChord) -> Text { symbol_of(@tree.nodes[timed.node]) }
 
 // Returns where a chord starts, or none if the outline had no meter.
 pub fn Progression.position(self, timed: TimedChord) -> Position? {
@@ -51,7 +54,7 @@ pub fn Progression.chart(self) -> Text? {
 
 fn Progression.cell(self, chords: [TimedChord]) -> Text {
   if chords.is_empty() { return "." }
-  chords.map(timed => @scale.symbol_of(timed.chord)).join(",")
+  chords.map(timed => @symbol(timed)).join(",")
 }
 
 // Returns the anchor behind one of this progression's chords, and then each chord that a rule made
@@ -83,15 +86,16 @@ pub fn Progression.tree_text(self) -> Text {
 fn Progression.tree_label(self, node: Node) -> Text {
   cause = node.cause else return @label(node)
   match cause.role {
-    :continues => @symbol(node)
-    :prepares => "{@label(node)} before {@symbol(@tree.nodes[cause.source])}"
+    :continues => symbol_of(node)
+    :prepares => "{@label(node)} before {symbol_of(@tree.nodes[cause.source])}"
     :replaces => @label(node)
   }
 }
 
 fn Progression.label(self, node: Node) -> Text {
-  borrowed = if node.harmony.key == @scale { "" } else { ", in {node.harmony.key}" }
-  "{@symbol(node)} ({node.cause?.rule else "anchor"}{borrowed})"
+  key = node.harmony.key
+  borrowed = if key == @scale { "" } else { ", in {key.name(node.notation.tonic)}" }
+  "{symbol_of(node)} ({node.cause?.rule else "anchor"}{borrowed})"
 }
 
-fn Progression.symbol(self, node: Node) -> Text { @scale.symbol_of(node.harmony.chord) }
+fn symbol_of(node: Node) -> Text { node.harmony.chord.symbol(node.notation.root) }

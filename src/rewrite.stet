@@ -1,7 +1,9 @@
 // Works out the nodes that a rule would put in a chord's place.
 
+import ./chord { Chord }
 import ./explanation { has_role, is_made_by }
-import ./part { Harmony, Share }
+import ./notation { Notation }
+import ./part { Borrowing, Harmony, Share }
 import ./rhythm { Rhythm }
 import ./rule { Rule }
 import ./scale { Scale }
@@ -30,7 +32,7 @@ pub fn rewrites_of(rule: Rule, host: NodeId, next: NodeId?) -> List<Rewrite> {
 }
 
 // A chord that has a share of the time, but no span yet.
-type Piece { harmony: Harmony, share: Share, role: Role, source: NodeId }
+type Piece { harmony: Harmony, notation: Notation, share: Share, role: Role, source: NodeId }
 
 spec fn Piece.is_true(self, rule: Rule, tree: Tree, home: Scale) -> Bool {
   source = tree.nodes.get(@source) else return false
@@ -66,7 +68,12 @@ pub fn Rewrite.children(self, tree: Tree, home: Scale, rhythm: Rhythm) -> List<N
   var children = List<Node>()
   for index, piece in pieces {
     cause = Cause { rule: @rule.name, role: piece.role, source: piece.source }
-    children.push(Node { span: spans[index], harmony: piece.harmony, cause })
+    children.push(Node {
+      span: spans[index],
+      harmony: piece.harmony,
+      notation: piece.notation,
+      cause,
+    })
   }
 
   children
@@ -80,21 +87,41 @@ fn Rewrite.pieces(self, tree: Tree, home: Scale) -> List<Piece>? {
     }
   }
 
-  host = tree.nodes[@host].harmony
+  host = tree.nodes[@host]
+  target = tree.nodes[@target]
   var pieces = List<Piece>()
-  for index, harmony in try @rule.build(tree.nodes[@target].harmony, home) {
+  for index, harmony in try @rule.build(target.harmony, home) {
     role: Role = match @rule.action {
       :precede => :prepares
-      :replace => if harmony == host { :continues } else { :replaces }
+      :replace => if harmony == host.harmony { :continues } else { :replaces }
     }
 
-    pieces.push(Piece { harmony, share: @rule.parts[index].share, role, source: @target })
+    recipe = @rule.parts[index]
+    notation = notation_of(harmony.chord, recipe.key, role, target, home)
+    pieces.push(Piece { harmony, notation, share: recipe.share, role, source: @target })
   }
 
   if @rule.action == :precede {
-    kept = Piece { harmony: host, share: @rule.kept_share, role: :continues, source: @host }
+    kept = Piece {
+      harmony: host.harmony,
+      notation: host.notation,
+      share: @rule.kept_share,
+      role: :continues,
+      source: @host,
+    }
+
     pieces.insert(if @is_for_next { 0 } else { pieces.size }, kept)
   }
 
   pieces
+}
+
+fn notation_of(chord: Chord, key: Borrowing, role: Role, source: Node, home: Scale) -> Notation {
+  root = match role {
+    :continues => return source.notation
+    :prepares => source.notation.spell_preparation(chord, source.harmony.chord, home)
+    :replaces => home.spelling_of(chord)
+  }
+
+  Notation { root, tonic: source.notation.spell_key(key, home) }
 }

@@ -2,7 +2,10 @@
 
 import ../modes
 import ./chord { Chord }
-import ./pitch { Intervals, PitchClass, Spelling, pitch_class, pitch_name, read_pitch, transpose }
+import ./pitch {
+  Intervals, PitchClass, Spelling, fifths_above_c, pitch_class, pitch_name, read_pitch, spelling_at,
+  transpose,
+}
 
 pub data Scale { tonic: PitchClass, mode: Intervals }
 
@@ -54,11 +57,13 @@ pub fn Scale.chord_on(self, degree: Degree, notes: u8 = 3) -> Chord {
 }
 
 // Returns the chord's symbol as it's written in this key: G#m in E major, but Abm in C minor.
-pub fn Scale.symbol_of(self, chord: Chord) -> Text {
+pub fn Scale.symbol_of(self, chord: Chord) -> Text { chord.symbol(@spelling_of(chord)) }
+
+internal fn Scale.spelling_of(self, chord: Chord) -> Spelling {
   // Of the twelve roots nearest to the key, major chords take flatter ones than minor chords do. So
   // C major has Gb7, but F#m7.
   lowest = @signature() - if chord.quality.has(4) { 6 } else { 3 }
-  chord.symbol(spelling_at(fifths_above_c(chord.root, lowest)))
+  spelling_at(fifths_above_c(chord.root, lowest))
 }
 
 // Counts the sharps of the major or minor key on this tonic. Flats are negative.
@@ -81,18 +86,14 @@ fn Scale.has_instead(self, semitones: Int, of: Int) -> Bool {
   @mode.has(semitones) and not @mode.has(of)
 }
 
-fn spelling_at(fifths: Int) -> Spelling {
-  if fifths > 0 { :sharps } else { :flats }
-}
+internal fn Scale.tonic_spelling(self) -> Spelling { spelling_at(@tonic_fifths()) }
 
-fn fifths_above_c(pitch: PitchClass, lowest: Int) -> Int {
-  lowest + pitch_class(7 * pitch - lowest)
+internal fn Scale.name(self, spelling: Spelling) -> Text {
+  tonic = pitch_name(@tonic, spelling)
+  known = mode_names.first_where(entry => entry.1 == @mode) else return "{tonic} {@mode}"
+  "{tonic} {known.0}"
 }
 
 pub Scale is Shown {
-  fn text(self) -> Text {
-    tonic = pitch_name(@tonic, spelling_at(@tonic_fifths()))
-    known = mode_names.first_where(entry => entry.1 == @mode) else return "{tonic} {@mode}"
-    "{tonic} {known.0}"
-  }
+  fn text(self) -> Text { @name(@tonic_spelling()) }
 }

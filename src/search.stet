@@ -7,6 +7,7 @@ import ./explanation {
   belongs_under, brings_in_no_clash, has_leaf, has_true_causes, has_true_parents, is_made_by,
   plays_every_leaf, shares_out_time, starts_with_anchors, time_stays_shared_out,
 }
+import ./notation { Notation }
 import ./outline { Outline, OutlineError, check_meter }
 import ./part { Harmony }
 import ./progression { Progression }
@@ -113,8 +114,10 @@ pub fn run(outline: Outline, rules: [Rule], options: Options) -> Progression fai
 }
 
 fn plant_anchors(anchors: [TimedChord], key: Scale) -> Tree {
-  claim result.nodes
-    == anchors.map(timed => Node { span: timed.span, harmony: Harmony { chord: timed.chord, key } })
+  claim result.nodes == anchors.map(timed => {
+    harmony = Harmony { chord: timed.chord, key }
+    Node { span: timed.span, harmony, notation: Notation.of_anchor(harmony) }
+  })
 
   var tree = Tree.new()
   for timed in anchors {

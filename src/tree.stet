@@ -1,6 +1,7 @@
 // The tree that explains a progression. Its roots are the anchors, and its leaves are the chords
 // that sound.
 
+import ./notation { Notation }
 import ./part { Harmony }
 import ./span { Span }
 
@@ -21,6 +22,7 @@ pub data Cause {
 pub data Node {
   span: Span,
   harmony: Harmony,
+  notation: Notation = Notation {},
   // This is none for an anchor.
   cause: Cause? = none,
   // The nodes that share out this one's time, in order.
@@ -47,7 +49,7 @@ spec fn keeps_source(node: Node, nodes: [Node]) -> Bool {
 internal fn Tree.new() -> Tree { Tree {} }
 
 internal fn Tree.add_anchor(edit self, span: Span, harmony: Harmony) {
-  @nodes.push(Node { span, harmony })
+  @nodes.push(Node { span, harmony, notation: Notation.of_anchor(harmony) })
 }
 
 internal fn Tree.add_children(edit self, parent: NodeId, children: [Node]) {

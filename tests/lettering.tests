@@ -18,6 +18,7 @@ pub fn check_text(progression: Progression, rules: [Rule]) {
   expect "{progression}"
     == chords.map(timed => "{model.symbol(timed.node)}:{timed.span.length()}").join(" ")
   for timed in chords {
+    expect progression.symbol(timed) == model.symbol(timed.node)
     expect progression.explain(timed) == model.explanation(timed.node)
   }
 

@@ -13,6 +13,7 @@ test "the two of a tritone substitute is flat, as the substitute is" {
   options = Options { busyness: 4, min_length: 1, seed: 22 }
   progression = elaborate.expand(outline, presets.jazz, options)
   expect "{progression}" == "C:2 Abm7:2 Db7:4 C:4"
+  expect progression.symbol(progression.chords[1]) == "Abm7"
   expect progression.explain(progression.chords[1])
     == "C (anchor) > G7 (dominant) > Db7 (tritone substitute) > Abm7 (related two)"
 }
@@ -22,6 +23,19 @@ test "a preparation takes the letter a fifth or a second above its chord's" {
     == "C:4 F#7:4 B7:1"
   expect "{expanded("C major", [anchor("C", 8), anchor("F#m", 1)], [two_five], 4)}"
     == "C:4 G#m7b5:2 C#7:2 F#m:1"
+}
+
+test "the scale spells a preparation whose root is its own, or would be E#" {
+  expect "{expanded("Db major", [anchor("Db", 8), anchor("B", 1)], [dominant], 3)}"
+    == "Db:4 Gb7:4 B:1"
+  expect "{expanded("E major", [anchor("E", 8), anchor("A#m", 1)], [dominant], 3)}"
+    == "E:4 F7:4 A#m:1"
+}
+
+test "a played chord's symbol is the one that the progression writes" {
+  progression = expanded("D major", [anchor("F#m", 4)], [], 1)
+  timed = progression.chords[0]
+  expect progression.symbol(timed) == "F#m" and "{timed.chord}" == "Gbm"
 }
 
 test "a borrowed key is written like the chord that it's built on" {
