@@ -43,3 +43,15 @@ test "a borrowed key is written like the chord that it's built on" {
   expect "{progression}" == "Db:4 Db7:4 Gb:1"
   expect progression.explain(progression.chords[1]) == "Gb (anchor) > Db7 (dominant, in Gb major)"
 }
+
+test "a scale keeps the name that it's given, and its chords are spelled for it" {
+  (name, chords) = each(("Gb major", "Gb:4 Ebm:4 B:4 Db7:4"), ("F# major", "F#:4 D#m:4 B:4 C#7:4"))
+  progression = expanded(name, ["Gb", "Ebm", "Cb", "Db7"].map(symbol => anchor(symbol, 4)), [], 4)
+  expect "{progression}" == chords and "{progression.scale}" == name
+}
+
+test "the key of Gb major's own tonic isn't a borrowed one" {
+  progression = expanded("Gb major", [anchor("Gb", 8, marks: [7])], [dominant], 2)
+  expect "{progression}" == "Db7:4 Gb:4"
+  expect progression.explain(progression.chords[0]) == "Gb (anchor) > Db7 (dominant)"
+}
