@@ -88,3 +88,30 @@ test "a scale is written with one root on each letter, unless that takes a name 
   expect symbols[0].starts_with("{scale}".cut(' ').0)
   if can_be_spelled { expect Set.of(symbols.map(symbol => symbol[0])).size == 7 }
 }
+
+const never_written: List<Text> = ["Cb", "Fb", "E#", "B#"]
+
+test "any scale keeps its name, and its roots take the letters that follow its tonic's" {
+  (first, accidental) = (each(0..7), each("", "#", "b"))
+  letters = "ABCDEFG".repeat(2)[first..first + 7]
+  tonic = "{letters[..1]}{accidental}"
+  (mode_name, mode) = mode_names[each(0..mode_names.size)]
+  scale = Scale.parse("{tonic} {mode_name}")
+  if never_written.has(tonic) {
+    expect scale == Scale { tonic: Chord.parse(tonic).root, mode }
+    return
+  }
+
+  expect "{scale}" == "{tonic} {mode_name}"
+  notes: u8 = each(3, 4)
+  for place in 0..7 {
+    chord = scale.chord_on(Degree(place + 1), notes)
+    root = scale.symbol_of(chord).trim_suffix(Chord { ..chord, root: 0 }.symbol()[1..])
+    expect Chord.parse(root).root == chord.root and not never_written.has(root)
+
+    names = ["", "#", "b"].map(sign => "{letters[place..place + 1]}{sign}")
+    if names.first_where(name => Chord.parse(name).root == chord.root) is some(name) {
+      expect root == name or never_written.has(name)
+    }
+  }
+}

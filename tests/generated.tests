@@ -1,6 +1,6 @@
 import elaborate {
-  Anchor, Borrowing, Clash, Intervals, Melody, Meter, Note, Options, Outline, Part, Progression,
-  Root, Rule, Chord, Scale, Share, TimedChord, Tones,
+  Anchor, Borrowing, Clash, Harmony, Intervals, Melody, Meter, Note, Options, Outline, Part,
+  Progression, Root, Rule, Chord, Scale, Share, TimedChord, Tones,
 }
 import random
 import ../modes
@@ -82,21 +82,45 @@ fn draw_part(edit rng: random.Rng) -> Part {
   Part { root: roots[rng.below(3)], tones: tones[rng.below(5)], key: keys[rng.below(6)], share }
 }
 
-test "a user's own rules and scales keep every rule, under a melody" {
-  seed = each(0..400)
-  var rng = random.new(seed)
-  var outline = draw_outline(edit rng)
-  if rng.chance(0.3) { outline.scale.mode = draw_intervals(edit rng) }
-
-  rules = List.filled_by(rng.between(1, 8), index => Rule {
+fn draw_rules(edit rng: random.Rng) -> List<Rule> {
+  List.filled_by(rng.between(1, 8), index => Rule {
     name: "rule {index}",
     action: if rng.chance(0.4) { :precede } else { :replace },
     parts: List.filled_by(rng.between(1, 3), _ => draw_part(edit rng)),
     kept_share: Share(rng.between(1, 3)),
     weight: u32(rng.below(4)),
   })
+}
 
+test "a user's own rules and scales keep every rule, under a melody" {
+  seed = each(0..400)
+  var rng = random.new(seed)
+  var outline = draw_outline(edit rng)
+  if rng.chance(0.3) { outline.scale.mode = draw_intervals(edit rng) }
+
+  rules = draw_rules(edit rng)
   audit_each_form(edit rng, outline, rules, seed)
+}
+
+test "a scale's name changes only the text" {
+  seed = each(0..300)
+  var rng = random.new(seed)
+  outline = draw_outline(edit rng)
+  rules = draw_rules(edit rng) + [presets.dominant, presets.two_five, presets.from_minor]
+  options = draw_options(edit rng, seed)
+  tonics = [["C#", "Db"], ["D#", "Eb"], ["F#", "Gb"], ["G#", "Ab"], ["A#", "Bb"]][rng.below(5)]
+  mode = ["major", "minor"][rng.below(2)]
+
+  heard = tonics.map(tonic => {
+    named = Outline { ..outline, scale: Scale.parse("{tonic} {mode}") }
+    audit(named, rules, options)
+    elaborate.expand(named, rules, options).tree.nodes.map(node => {
+      Harmony { chord, key } = node.harmony
+      (node.span, node.cause, chord, key.tonic, key.mode, key == named.scale)
+    })
+  })
+
+  expect heard[0] == heard[1]
 }
 
 test "rules that are full of dominants, and of chords like them, keep every rule" {
