@@ -43,3 +43,4 @@ None.
 - A rule doesn't apply if it counts steps from a root that's outside its key, or builds a triad or a seventh on one. `:of_target` needs a chord with a third and a perfect fifth.
 - Parallel keys with the same number of notes match degree for degree, so Am in C major becomes Ab in C minor.
 - A voicing isn't kept within MIDI's range, so a `lowest` above 105 can give notes above 127.
+- Two names for one scale, such as "Gb major" and "F# major", parse to values that aren't `==`. A scale that's parsed from its usual name is `==` to the one that's built from its semitones. A node's key is `==` to the outline's scale just if it isn't borrowed.

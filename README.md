@@ -83,6 +83,7 @@ fn main() {
 F#m, and not Gbm
 ```
 
+- **Your scale keeps its name,** so "Gb major" has Gb, Ebm and Db7 where "F# major" has F#, D#m and C#7. One that's built from semitones, or named with Cb, Fb, E# or B#, gets its usual name.
 - **A preparation follows its chord** if its root is outside your scale, and is a perfect fifth or a whole tone above that chord's. It then takes the letter a fifth or a second above that chord's, as in `F#7 B7` and `Abm7 Db7`, and so does each piece that's kept of it.
 - **Your scale alone spells every other chord,** whatever its neighbors are and however you typed it. That includes anchors and substitutes, so in C major the anchors F#7 and B7 come back as `Gb7 B7`.
 - **Cb, Fb, E#, B# and double accidentals are never written.** The scale spells a preparation that would need one.
@@ -221,7 +222,7 @@ On examples:
 - What the errors say, and that a seed gives what it always has, if there's no loop and it never took a dominant's resolution away.
 - That weights and `substitution_percent` give the right odds, for a turnaround too, and that each new chord gets its chance of substitution.
 
-On generated scales: that a part counts steps along its key, and stacks every other note for a triad or a seventh. On every named mode and tonic: that the roots are spelled one to a letter where they can be.
+On generated scales: that a part counts steps along its key, and stacks every other note for a triad or a seventh. On every named mode and tonic: that the scale keeps its name, and its roots are spelled one to a letter where they can be.
 
 On generated meters: that positions and charts agree with counting out the bars.
 
@@ -232,6 +233,7 @@ On generated outlines, meters and rules too, by an audit that replays each expan
 - That later rules don't undo a preparation, even once it has been substituted, and that later preparations leave a leading dominant its resolution.
 - That in all of those, a loop's last chord and its first are neighbors like any other two.
 - That the progression, its chart, its explanations, its tree and `symbol` all spell each chord and key as described above, with its true pitch.
+- That naming a scale with a sharp or with a flat gives the same pitches, cuts and borrowed keys.
 - That the same seed gives the same progression, and that `expand` doesn't panic.
 
 Indexes and arithmetic that aren't proved safe are checked at run time.

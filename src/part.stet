@@ -59,13 +59,16 @@ pub fn Part.build(self, target: Harmony, home: Scale) -> Harmony? {
 }
 
 fn borrowed_key(borrowing: Borrowing, target: Harmony, home: Scale) -> Scale? {
-  match borrowing {
+  key = match borrowing {
     :same => target.key
     :home => home
     :parallel(mode) => Scale { tonic: target.key.tonic, mode }
     :of_target => Scale { tonic: target.chord.root, mode: try mode_of(target.chord.quality) }
     :on_target(mode) => Scale { tonic: target.chord.root, mode }
   }
+
+  // Keys are compared with `==`, which would tell G flat major from F sharp major.
+  if key.tonic == home.tonic and key.mode == home.mode { home } else { key }
 }
 
 // Only a chord with a third and a perfect fifth can be heard as a tonic.

@@ -3,11 +3,16 @@
 import ../modes
 import ./chord { Chord }
 import ./pitch {
-  Intervals, PitchClass, Spelling, fifths_above_c, pitch_class, pitch_name, read_pitch, spelling_at,
-  transpose,
+  Intervals, PitchClass, Spelling, fifths_above_c, fifths_of, pitch_class, pitch_name, read_pitch,
+  spelling_at, transpose,
 }
 
-pub data Scale { tonic: PitchClass, mode: Intervals }
+pub data Scale {
+  tonic: PitchClass,
+  mode: Intervals,
+  // How the tonic is written, if that isn't the usual way for this mode.
+  spelling: Spelling? = none,
+}
 
 // A note's place in a scale as musicians count it, so the tonic is 1.
 pub type Degree = Int where 1 <= it <= 12
@@ -34,7 +39,12 @@ const mode_names: List<(Text, Intervals)> = [
 pub fn Scale.parse(name: Str) -> Scale fails UnknownScale {
   (tonic, rest) = read_pitch(name) else fail UnknownScale { name }
   known = mode_names.first_where(entry => entry.0 == rest.trim()) else fail UnknownScale { name }
-  Scale { tonic, mode: known.1 }
+  usual = Scale { tonic, mode: known.1 }
+  written = name.trim_suffix(rest)
+  if written == pitch_name(tonic, usual.tonic_spelling()) { return usual }
+
+  // No spelling writes a name such as Cb, which leaves that scale its usual one.
+  Scale { ..usual, spelling: Spelling.all.first_where(way => pitch_name(tonic, way) == written) }
 }
 
 // Returns none if the pitch isn't in the scale.
@@ -71,10 +81,12 @@ fn Scale.signature(self) -> Int {
   @tonic_fifths() - if @mode.has(4) { 0 } else { 3 }
 }
 
-// Major keys are written from D flat to F sharp, and minor keys from E flat to G sharp. A mode with
-// more flats than those starts on a sharper tonic, so that it needs no more than six. With more
-// sharps, it starts on a flatter one.
+// Major keys are usually written from D flat to F sharp, and minor keys from E flat to G sharp. A
+// mode with more flats than those starts on a sharper tonic, so that it needs no more than six.
+// With more sharps, it starts on a flatter one.
 fn Scale.tonic_fifths(self) -> Int {
+  if @spelling is some(spelling) { return fifths_of(@tonic, spelling) }
+
   var lowest = if @mode.has(4) { -5 } else { -3 }
   if @has_instead(1, of: 2) { lowest += 1 }
   if @has_instead(6, of: 7) { lowest += 1 }

@@ -62,6 +62,7 @@ test "steps go round a scale of any size, in both directions" {
   expect pentatonic.note(2, Int.max_value()) == 7
 }
 
+expect Scale.parse("F# major") == Scale { tonic: 6, mode: modes.major }
 expect Scale.parse("C") fails UnknownScale { .. }
 expect Scale.parse("major") fails UnknownScale { .. }
 
