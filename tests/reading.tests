@@ -1,4 +1,4 @@
-import elaborate { Meter, Options, Outline, Position, Progression, Scale, Section }
+import elaborate { Intervals, Meter, Options, Outline, Position, Progression, Scale, Section }
 import random
 import ../presets
 import ./counting { count_out, draw_meter }
@@ -51,6 +51,17 @@ test "a beat that's partly inside the outline has a cell, which may list several
   outline = in_meter(bars_of([3], beat: 4, pickup: 1), anchors)
   expect as_written(Outline { ..outline, scale: Scale.parse("D major") }).chart()
     == "| A | D,F#m D . |"
+}
+
+test "a chord that has no name takes one cell of a chart" {
+  outline = Outline {
+    ..in_meter(bars_of([2, 2]), [anchor("Dm", 8, marks: [7])]),
+    scale: Scale { tonic: 2, mode: Intervals.of([0, 3, 5, 7, 10]) },
+  }
+
+  options = Options { ..busyness(2), substitution_percent: 0, seed: each(0..10) }
+  expect elaborate.expand(outline, [presets.fifth_above], options).chart()
+    == "| C(0-5-9) . . . | Dm . . . |"
 }
 
 test "a chart may reach the last tick" {
