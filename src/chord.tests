@@ -47,3 +47,14 @@ expect Chord.parse("G7").voicing(48) == [55, 59, 62, 65]
 expect Chord.parse("C").voicing(48) == [48, 52, 55]
 expect Chord.parse("G7").has(65) and not Chord.parse("G7").has(64)
 expect Chord { root: 0, quality: Intervals.of([14, 1, -11]) }.symbol() == "C(0 1 2)"
+
+// A progression parts its chords with " " and ":", and a chart with " ", "," and "|", or a dot.
+test "no symbol has a character that parts one chord from another" {
+  members = each(0..1 << 11)
+  quality = Intervals.of(List.filled_by(11, bit => (bit + 1) * ((members >> bit) & 1)))
+  for root in 0..12 {
+    for spelling in Spelling.all {
+      expect Chord { root, quality }.symbol(spelling).find_in(ascii_set(" :,|.")) is none
+    }
+  }
+}
