@@ -87,6 +87,7 @@ F#m, and not Gbm
 - **A preparation follows its chord** if its root is outside your scale, and is a perfect fifth or a whole tone above that chord's. It then takes the letter a fifth or a second above that chord's, as in `F#7 B7` and `Abm7 Db7`, and so does each piece that's kept of it.
 - **Your scale alone spells every other chord,** whatever its neighbors are and however you typed it. That includes anchors and substitutes, so in C major the anchors F#7 and B7 come back as `Gb7 B7`.
 - **Cb, Fb, E#, B# and double accidentals are never written.** The scale spells a preparation that would need one.
+- **A chord that has no name** is its root and then the semitones of its notes above that root, so `C(0-5-9)` is C, F and A. `Chord.parse` doesn't read that form.
 - **A borrowed key's tonic** is written like the chord that the key is built on, or like the tonic of the key that it's parallel to. A node's `notation` records how its root and that tonic are written, which its bare `harmony` doesn't know.
 
 ## Following a meter
@@ -165,6 +166,8 @@ Am (anchor) > E7 (two-five)
 
 ## Writing rules
 `presets` has the sets `diatonic`, `pop` and `jazz`, and each of their rules by name. Join lists to add your own, as in `presets.pop + [backdoor]`.
+
+The presets count steps for scales of seven notes. In another scale they count the same number of steps, so "fifth above" may not be a fifth, and its chord may have no name. In the pentatonic scale above, it puts `C(0-5-9)` before Dm.
 
 ```stet
 import music/elaborate { Part, Rule }

@@ -90,11 +90,12 @@ pub fn Chord.voicing(self, lowest: u8) -> List<Int> {
   @quality.semitones().map(distance => bass + distance)
 }
 
-// A quality that has no suffix is written as its semitones, as in "C(0 1 2)".
+// A quality that has no suffix is written as its semitones, as in "C(0-1-2)". Spaces would make
+// it look like several beats of a chart.
 pub fn Chord.symbol(self, spelling: Spelling = :flats) -> Text {
   root = pitch_name(@root, spelling)
   if suffixes.first_where(entry => entry.1 == @quality) is some(known) { return root + known.0 }
-  "{root}{@quality}"
+  "{root}({@quality.semitones().map(distance => "{distance}").join("-")})"
 }
 
 pub Chord is Shown {

@@ -46,7 +46,7 @@ expect Chord.parse("Cb") == Chord.parse("B")
 expect Chord.parse("G7").voicing(48) == [55, 59, 62, 65]
 expect Chord.parse("C").voicing(48) == [48, 52, 55]
 expect Chord.parse("G7").has(65) and not Chord.parse("G7").has(64)
-expect Chord { root: 0, quality: Intervals.of([14, 1, -11]) }.symbol() == "C(0 1 2)"
+expect Chord { root: 0, quality: Intervals.of([14, 1, -11]) }.symbol() == "C(0-1-2)"
 
 // A progression parts its chords with " " and ":", and a chart with " ", "," and "|", or a dot.
 test "no symbol has a character that parts one chord from another" {
