@@ -184,7 +184,7 @@ const backdoor: Rule = Rule {
 
 The chord that a rule is applied to is its *target*. `degrees` and `qualities` limit which chords those can be, and `weight` says how often the rule is chosen among those that fit.
 - `:precede` puts the parts just before the target, in the start of its time or the end of the previous chord's. The chord that gives up the time keeps `kept_share` shares of it. Later preparations may come in between, but they can't take away the resolution of a 7 or 9 chord that leads to the target: E7 Am may become E7 Bm7b5 E7 Am, but not E7 Em Am. NOTES.md has the exact rule.
-- `:replace` shares all of the target's time among the parts. `Part {}` is the target itself. With one part, the rule is a substitution.
+- `:replace` shares all of the target's time among the parts. `Part {}` is the target itself. With one part, the rule is a substitution. A substitute has to be a different chord, so a rule that only changes the key, such as `Part { key: :parallel(modes.minor) }` alone, is never applied.
 
 | A part's | Choices, with the default first |
 |-|-|

@@ -91,6 +91,13 @@ test "a substitution that changes nothing isn't recorded" {
   expect elaborate.expand(outline, [from_minor], always_substitute(1)).tree.nodes.size == 1
 }
 
+test "a substitute has to be a different chord, and not only in a different key" {
+  rule = Rule { ..from_minor, parts: [Part { key: :parallel(modes.minor) }] }
+  options = Options { ..always_substitute(1), seed: each(0..20) }
+  progression = elaborate.expand(in_c([anchor("G", 4, marks: [])]), [rule], options)
+  expect progression.tree_text() == "0..4 G (anchor)"
+}
+
 test "a substitution never adds a repeat, on either side" {
   free = anchor("G7", 4, marks: [])
   options = always_substitute(each(2, 9))
