@@ -183,7 +183,7 @@ const backdoor: Rule = Rule {
 ```
 
 The chord that a rule is applied to is its *target*. `degrees` and `qualities` limit which chords those can be, and `weight` says how often the rule is chosen among those that fit.
-- `:precede` puts the parts just before the target, in the start of its time or the end of the previous chord's. The chord that gives up the time keeps `kept_share` shares of it. Later preparations may come in between, but they can't take away the resolution of a 7 or 9 chord that leads to the target: E7 Am may become E7 Bm7b5 E7 Am, but not E7 Em Am. NOTES.md has the exact rule.
+- `:precede` puts the parts just before the target, in the start of its time or the end of the previous chord's. The chord that gives up the time keeps `kept_share` shares of it. Later preparations may come in between. But directly after a *dominant* (a 7 or 9 chord) that prepares something, one has to end on a dominant too, or a perfect fifth above a dominant that it prepares. So D7 G7 may become D7 Dm7 G7, but E7 Am never becomes E7 Em Am. An anchor may be followed by anything.
 - `:replace` shares all of the target's time among the parts. `Part {}` is the target itself. With one part, the rule is a substitution. A substitute has to be a different chord, so a rule that only changes the key, such as `Part { key: :parallel(modes.minor) }` alone, is never applied.
 
 | A part's | Choices, with the default first |
@@ -233,7 +233,7 @@ On generated outlines, meters and rules too, by an audit that replays each expan
 - That a rule's chords are all there, in order, and cut at the nearest ticks on the grid, or where the meter puts them.
 - That there's a shortfall only when no rule fits, and that the longest chord is divided first.
 - That a substitution never adds a repeat, and a division does so only as a last resort.
-- That later rules don't undo a preparation, even once it has been substituted, and that later preparations leave a leading dominant its resolution.
+- That later rules don't undo a preparation, even once it has been substituted, and that only the preparations described above come directly after a dominant that prepares something.
 - That in all of those, a loop's last chord and its first are neighbors like any other two.
 - That the progression, its chart, its explanations, its tree and `symbol` all spell each chord and key as described above, with its true pitch.
 - That naming a scale with a sharp or with a flat gives the same pitches, cuts and borrowed keys.
