@@ -1,11 +1,15 @@
-import elaborate { Anchor, Options, Outline, Progression, Rule, Scale }
+import elaborate { Anchor, Intervals, Options, Outline, Progression, Rule, Scale }
 import ../presets { dominant, two_five }
-import ./helpers { anchor, in_c }
+import ./helpers { anchor, bars_of, in_c }
 
 // These outlines give the same chords for every seed.
-fn expanded(scale: Str, anchors: [Anchor], rules: [Rule], busyness: Size) -> Progression {
+fn expanded_in(scale: Scale, anchors: [Anchor], rules: [Rule], busyness: Size) -> Progression {
   options = Options { busyness, min_length: 1, substitution_percent: 0, seed: each(0..10) }
-  elaborate.expand(Outline { scale: Scale.parse(scale), anchors }, rules, options)
+  elaborate.expand(Outline { scale, anchors }, rules, options)
+}
+
+fn expanded(scale: Str, anchors: [Anchor], rules: [Rule], busyness: Size) -> Progression {
+  expanded_in(Scale.parse(scale), anchors, rules, busyness)
 }
 
 test "the two of a tritone substitute is flat, as the substitute is" {
@@ -54,4 +58,56 @@ test "the key of Gb major's own tonic isn't a borrowed one" {
   progression = expanded("Gb major", [anchor("Gb", 8, marks: [7])], [dominant], 2)
   expect "{progression}" == "Db7:4 Gb:4"
   expect progression.explain(progression.chords[0]) == "Gb (anchor) > Db7 (dominant)"
+}
+
+test "a vamp in A dorian has F#7 as well as F#dim" {
+  anchors = ["Am", "D", "Am", "D"].map(symbol => anchor(symbol, 8))
+  vamp = Outline { scale: Scale.parse("A dorian"), anchors, meter: bars_of([2, 2]) }
+  progression = elaborate.expand(vamp, presets.pop, Options { busyness: 16, min_length: 2 })
+  expect progression.chart()
+    == "| Am . C . | F#dim . Am . | D . F#7 . | Bm . Em . "
+      + "| Am . Bm . | C . F#dim . | D . Bm . | F#7 . Bm . |"
+}
+
+test "a dominant on a note of the scale has that note's name" {
+  built = Scale { tonic: 9, mode: Intervals.of([0, 2, 3, 5, 7, 9, 10]) }
+  scale = each(Scale.parse("A dorian"), built)
+  progression = expanded_in(scale, [anchor("Am", 8), anchor("Bm", 1)], [dominant], 3)
+  expect "{progression}" == "Am:4 F#7:4 Bm:1"
+  expect progression.explain(progression.chords[1]) == "Bm (anchor) > F#7 (dominant, in B minor)"
+}
+
+test "anchors on one note of the scale have one name, which the scale alone gives them too" {
+  anchors = ["Gbdim", "Gb7", "Gbm", "Gb"].map(symbol => anchor(symbol, 1))
+  progression = expanded("A dorian", anchors, [], 4)
+  expect "{progression}" == "F#dim:1 F#7:1 F#m:1 F#:1"
+  expect anchors.map(given => progression.scale.symbol_of(given.chord))
+    == ["F#dim", "F#7", "F#m", "F#"]
+}
+
+test "a two-five may have one root outside the scale, and one inside it" {
+  expect "{expanded("E dorian", [anchor("Em", 8), anchor("F#m", 1)], [two_five], 4)}"
+    == "Em:4 G#m7b5:2 C#7:2 F#m:1"
+}
+
+test "a preparation and its key follow the name that the scale gives their chord" {
+  progression = expanded("C lydian", [anchor("C", 8), anchor("F#7", 1)], [dominant], 3)
+  expect "{progression}" == "C:4 C#7:4 F#7:1"
+  expect progression.explain(progression.chords[1]) == "F#7 (anchor) > C#7 (dominant, in F# major)"
+}
+
+test "a minor scale's raised sixth and seventh are sharp only if it has them" {
+  (name, chords) = each(
+    ("A melodic minor", "F#7:1 G#7:1"),
+    ("A harmonic minor", "Gb7:1 G#7:1"),
+    ("A minor", "Gb7:1 Ab7:1"),
+  )
+
+  expect "{expanded(name, [anchor("F#7", 1), anchor("G#7", 1)], [], 2)}" == chords
+}
+
+test "a scale of eight notes has one name for each of them" {
+  octatonic = Scale { tonic: 0, mode: Intervals.of([0, 1, 3, 4, 6, 7, 9, 10]) }
+  anchors = ["Dbdim", "Db7", "G#7"].map(symbol => anchor(symbol, 1))
+  expect "{expanded_in(octatonic, anchors, [], 3)}" == "C#dim:1 C#7:1 Ab7:1"
 }
