@@ -76,6 +76,13 @@ internal fn Scale.spelling_of(self, chord: Chord) -> Spelling {
   spelling_at(fifths_above_c(chord.root, lowest))
 }
 
+// A note of a scale has one name, whichever chord it's the root of.
+claim every scale: Scale, chord: Chord, quality: Intervals {
+  if scale.mode.includes(chord.root - scale.tonic) {
+    scale.spelling_of(chord) == scale.spelling_of(Chord { ..chord, quality })
+  }
+}
+
 // Counts the sharps of the major or minor key on this tonic. Flats are negative.
 fn Scale.signature(self) -> Int {
   @tonic_fifths() - if @mode.has(4) { 0 } else { 3 }

@@ -90,6 +90,10 @@ test "a scale is written with one root on each letter, unless that takes a name 
   if can_be_spelled { expect Set.of(symbols.map(symbol => symbol[0])).size == 7 }
 }
 
+fn root_name(scale: Scale, chord: Chord) -> Text {
+  scale.symbol_of(chord).trim_suffix(Chord { ..chord, root: 0 }.symbol()[1..])
+}
+
 const never_written: List<Text> = ["Cb", "Fb", "E#", "B#"]
 
 test "any scale keeps its name, and its roots take the letters that follow its tonic's" {
@@ -107,7 +111,7 @@ test "any scale keeps its name, and its roots take the letters that follow its t
   notes: u8 = each(3, 4)
   for place in 0..7 {
     chord = scale.chord_on(Degree(place + 1), notes)
-    root = scale.symbol_of(chord).trim_suffix(Chord { ..chord, root: 0 }.symbol()[1..])
+    root = root_name(scale, chord)
     expect Chord.parse(root).root == chord.root and not never_written.has(root)
 
     names = ["", "#", "b"].map(sign => "{letters[place..place + 1]}{sign}")
@@ -115,4 +119,33 @@ test "any scale keeps its name, and its roots take the letters that follow its t
       expect root == name or never_written.has(name)
     }
   }
+}
+
+test "in every scale, a chord on one of its notes has the name of the scale's triad there" {
+  members = each(0..2048)
+  distances = List.filled_by(11, bit => bit + 1).filter(above => (members >> (above - 1)) % 2 == 1)
+  for tonic in 0..12 {
+    scale = Scale { tonic, mode: Intervals.of(distances) }
+    for degree in 1..=distances.size + 1 {
+      triad = scale.chord_on(Degree(degree))
+      for quality in [qualities.major, qualities.minor] {
+        expect root_name(scale, Chord { ..triad, quality }) == root_name(scale, triad)
+      }
+    }
+  }
+}
+
+test "a scale of any size has its usual names for the roots of its triads" {
+  (tonic, mode, names) = each(
+    (0, Intervals.of([0, 6]), "C Gb"),
+    (9, Intervals.of([0, 2, 4, 7, 9]), "A B C# E F#"),
+    (9, Intervals.of([0, 3, 5, 6, 7, 10]), "A C D Eb E G"),
+    (0, Intervals.of([0, 2, 4, 6, 8, 10]), "C D E Gb Ab Bb"),
+    (9, Intervals.of([0, 1, 3, 4, 6, 7, 9, 10]), "A A# C C# D# E F# G"),
+    (0, Intervals.of(List.filled_by(12, above => above)), "C Db D Eb E F Gb G Ab A Bb B"),
+  )
+
+  scale = Scale { tonic, mode }
+  triads = List.filled_by(mode.semitones().size, place => scale.chord_on(Degree(place + 1)))
+  expect triads.map(triad => root_name(scale, triad)).join(" ") == names
 }

@@ -1,6 +1,6 @@
 import elaborate {
   Anchor, Borrowing, Clash, Harmony, Intervals, Melody, Meter, Note, Options, Outline, Part,
-  Progression, Root, Rule, Chord, Scale, Share, TimedChord, Tones,
+  Progression, Root, Rule, Chord, Scale, Share, Spelling, TimedChord, Tones,
 }
 import random
 import ../modes
@@ -9,6 +9,7 @@ import ../qualities
 import ./audit { audit, is_dominant, is_leading_dominant }
 import ./counting { draw_meter }
 import ./helpers { anchor, in_c, in_meter }
+import ./lettering { note_of }
 
 fn draw_outline(edit rng: random.Rng) -> Outline {
   mode = [modes.major, modes.minor, modes.dorian][rng.below(3)]
@@ -121,6 +122,30 @@ test "a scale's name changes only the text" {
   })
 
   expect heard[0] == heard[1]
+}
+
+// Besides the audit, this reads the chords as a player would, with no idea of the right names.
+test "no note of a scale has two names, whatever the scale, the anchors and the rules" {
+  seed = each(0..400)
+  var rng = random.new(seed)
+  var outline = draw_outline(edit rng)
+  named = [modes.dorian, modes.lydian, modes.locrian, modes.harmonic_minor, modes.melodic_minor]
+  outline.scale.mode = if rng.chance(0.5) { named[rng.below(5)] } else { draw_intervals(edit rng) }
+  outline.scale.spelling = if rng.chance(0.5) { Spelling.all[rng.below(2)] } else { none }
+  for edit given in outline.anchors {
+    if rng.chance(0.3) { given.chord.quality = draw_intervals(edit rng) }
+  }
+
+  rules = draw_rules(edit rng) + presets.jazz + [presets.from_minor]
+  options = draw_options(edit rng, seed)
+  audit(outline, rules, options)
+
+  var names = Map.of_pairs([(outline.scale.tonic, note_of("{outline.scale}"))])
+  for word in "{elaborate.expand(outline, rules, options)}".words() {
+    name = note_of(word)
+    root = Chord.parse(name).root
+    if outline.scale.degree_of(root) is not none { expect names.get_or_insert(root, name) == name }
+  }
 }
 
 test "rules that are full of dominants, and of chords like them, keep every rule" {

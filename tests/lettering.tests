@@ -1,5 +1,5 @@
 // A slow model of how a progression is written. It counts along the letters as a player does, and
-// trusts only the scale's own spelling, which has its own tests.
+// trusts only how the scale spells its own triads and the roots outside it. That has its own tests.
 
 import elaborate { Chord, Node, NodeId, Part, PitchClass, Progression, Rule }
 
@@ -35,8 +35,10 @@ pub fn check_text(progression: Progression, rules: [Rule]) {
 
 fn Lettering.names_of(self, id: NodeId) -> Names {
   (node, scale) = (@progression.tree.nodes[id], @progression.scale)
+  root = node.harmony.chord.root
+  own_triad = scale.degree_of(root).map(degree => scale.chord_on(degree))
   var names = Names {
-    root: note_of(scale.symbol_of(node.harmony.chord)),
+    root: note_of(scale.symbol_of(own_triad else node.harmony.chord)),
     tonic: note_of("{scale}"),
   }
 
@@ -44,7 +46,6 @@ fn Lettering.names_of(self, id: NodeId) -> Names {
   source = @names[cause.source]
   if cause.role == :continues { return source }
 
-  root = node.harmony.chord.root
   if cause.role == :prepares and scale.degree_of(root) is none {
     distance = (root - Chord.parse(source.root).root).floor_mod(12)
     if distance == 7 {
@@ -85,7 +86,7 @@ fn name_above(name: Str, letters: Int, pitch: PitchClass) -> Text? {
 }
 
 // Returns the note that a chord's symbol or a key's name starts with.
-fn note_of(text: Str) -> Text {
+pub fn note_of(text: Str) -> Text {
   text.first_bytes(if text.size > 1 and text[1] is '#' | 'b' { 2 } else { 1 })
 }
 
