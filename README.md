@@ -84,8 +84,9 @@ F#m, and not Gbm
 ```
 
 - **Your scale keeps its name,** so "Gb major" has Gb, Ebm and Db7 where "F# major" has F#, D#m and C#7. One that's built from semitones, or named with Cb, Fb, E# or B#, gets its usual name.
+- **Each note of your scale has one name,** whichever chord it's the root of and whatever made that chord, so A dorian has `F#dim`, `F#m` and `F#7`. It's the name that the scale gives to the root of its own triad on that note. In the nine named modes, that's the letter of its degree, unless that would need one of the names that are never written. This holds for scales of any size, named or built from semitones, and for `scale.symbol_of(chord)` too.
 - **A preparation follows its chord** if its root is outside your scale, and is a perfect fifth or a whole tone above that chord's. It then takes the letter a fifth or a second above that chord's, as in `F#7 B7` and `Abm7 Db7`, and so does each piece that's kept of it.
-- **Your scale alone spells every other chord,** whatever its neighbors are and however you typed it. That includes anchors and substitutes, so in C major the anchors F#7 and B7 come back as `Gb7 B7`.
+- **Your scale alone spells every other chord,** whatever its neighbors are and however you typed it. That includes anchors and substitutes, so in C major the anchors F#7 and B7 come back as `Gb7 B7`. A root from outside the scale may depend on its chord's quality, so C major also has `F#m7`.
 - **Cb, Fb, E#, B# and double accidentals are never written.** The scale spells a preparation that would need one.
 - **A chord that has no name** is its root and then the semitones of its notes above that root, so `C(0-5-9)` is C, F and A. `Chord.parse` doesn't read that form.
 - **A borrowed key's tonic** is written like the chord that the key is built on, or like the tonic of the key that it's parallel to. A node's `notation` records how its root and that tonic are written, which its bare `harmony` doesn't know.
@@ -218,6 +219,8 @@ Checking a meter, and finding a tick's strength or position in it, never panic, 
 
 For every chord, `pitches` and `voicing` have all of its notes and no others. A voicing starts on the first root at or above `lowest`, and rises within an octave.
 
+For each of its own notes, a scale makes the same choice between a sharp and a flat whatever the chord's quality. Which name it chooses, and that a progression's text keeps to it, are only tested.
+
 ## What's only tested
 On examples:
 - Which chord and key each kind of part builds, and what each preset does.
@@ -225,7 +228,7 @@ On examples:
 - What the errors say, and that a seed gives what it always has, if there's no loop and it never took a dominant's resolution away.
 - That weights and `substitution_percent` give the right odds, for a turnaround too, and that each new chord gets its chance of substitution.
 
-On generated scales: that a part counts steps along its key, and stacks every other note for a triad or a seventh. On every named mode and tonic: that the scale keeps its name, and its roots are spelled one to a letter where they can be.
+On generated scales: that a part counts steps along its key, and stacks every other note for a triad or a seventh. On every named mode and tonic: that the scale keeps its name, and its roots are spelled one to a letter where they can be. On every set of semitones and every tonic: that a major or minor chord on a note of the scale has the name of the scale's own triad there.
 
 On generated meters: that positions and charts agree with counting out the bars.
 
@@ -235,7 +238,7 @@ On generated outlines, meters and rules too, by an audit that replays each expan
 - That a substitution never adds a repeat, and a division does so only as a last resort.
 - That later rules don't undo a preparation, even once it has been substituted, and that only the preparations described above come directly after a dominant that prepares something.
 - That in all of those, a loop's last chord and its first are neighbors like any other two.
-- That the progression, its chart, its explanations, its tree and `symbol` all spell each chord and key as described above, with its true pitch.
+- That the progression, its chart, its explanations, its tree and `symbol` all spell each chord and key as described above, with its true pitch, and give no note of the scale two names as a root.
 - That naming a scale with a sharp or with a flat gives the same pitches, cuts and borrowed keys.
 - That the same seed gives the same progression, and that `expand` doesn't panic.
 

@@ -72,8 +72,16 @@ pub fn Scale.symbol_of(self, chord: Chord) -> Text { chord.symbol(@spelling_of(c
 internal fn Scale.spelling_of(self, chord: Chord) -> Spelling {
   // Of the twelve roots nearest to the key, major chords take flatter ones than minor chords do. So
   // C major has Gb7, but F#m7.
-  lowest = @signature() - if chord.quality.has(4) { 6 } else { 3 }
-  spelling_at(fifths_above_c(chord.root, lowest))
+  signature = @signature()
+  for_major = spelling_at(fifths_above_c(chord.root, signature - 6))
+  for_minor = spelling_at(fifths_above_c(chord.root, signature - 3))
+
+  // Most roots leave no choice, and building a triad for each of them would slow the search.
+  if for_major == for_minor { return for_major }
+
+  // The scale's own triad chooses for a note of the scale, so A dorian has F#7 as it has F#dim.
+  chooser = if @degree_of(chord.root) is some(degree) { @chord_on(degree) } else { chord }
+  if chooser.quality.has(4) { for_major } else { for_minor }
 }
 
 // A note of a scale has one name, whichever chord it's the root of.
