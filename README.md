@@ -184,7 +184,7 @@ const backdoor: Rule = Rule {
 ```
 
 The chord that a rule is applied to is its *target*. `degrees` and `qualities` limit which chords those can be, and `weight` says how often the rule is chosen among those that fit.
-- `:precede` puts the parts just before the target, in the start of its time or the end of the previous chord's. The chord that gives up the time keeps `kept_share` shares of it. Later preparations may come in between. But directly after a *dominant* (a 7 or 9 chord) that prepares something, one has to end on a dominant too, or a perfect fifth above a dominant that it prepares. So D7 G7 may become D7 Dm7 G7, but E7 Am never becomes E7 Em Am. An anchor may be followed by anything.
+- `:precede` puts the parts just before the target, in the start of its time or the end of the previous chord's. The chord that gives up the time keeps `kept_share` shares of it. Later preparations may come in between. But directly after a *dominant* (a 7 or 9 chord) that prepares something, one has to end on a dominant too, or a perfect fifth above a dominant that it prepares. So D7 G7 may become D7 Dm7 G7, but E7 Am never becomes E7 Em Am. Only the chord directly after such a dominant is guarded, so once D7 Dm G7 stands, a later preparation may still make it `D7 Dm F G7`. An anchor may be followed by anything.
 - `:replace` shares all of the target's time among the parts. `Part {}` is the target itself. With one part, the rule is a substitution. A substitute has to be a different chord, so a rule that only changes the key, such as `Part { key: :parallel(modes.minor) }` alone, is never applied.
 
 | A part's | Choices, with the default first |

@@ -31,3 +31,9 @@ test "a dominant may go to the next one by way of the chord a fifth above that" 
   expect outcomes(in_c([anchor("C", 8), anchor("F", 1)]), [dominant, related_two], plain(5))
     .has("C:2 G7:2 Gm7:2 C7:2 F:1")
 }
+
+test "only the chord directly after a dominant is guarded" {
+  options = Options { ..plain(6), seed: 167 }
+  progression = elaborate.expand(in_c([anchor("C", 16), anchor("C", 1)]), presets.pop, options)
+  expect "{progression}" == "C:4 D7:4 Dm:4 F:2 G7:2 C:1"
+}
