@@ -2,7 +2,7 @@ import elaborate { Melody, Note, Options, Outline, Part, Progression, Rule, Scal
 import ../modes
 import ../presets
 import ../qualities
-import ./helpers { anchor, busyness, in_c }
+import ./helpers { anchor, in_c, options_for }
 
 fn sample() -> Progression {
   dominant = Rule {
@@ -18,7 +18,7 @@ fn sample() -> Progression {
     qualities: [qualities.dominant7],
   }
 
-  options = Options { busyness: 3, min_length: 1, substitution_percent: 100 }
+  options = options_for(3, substitution_percent: 100)
   elaborate.expand(in_c([anchor("Am", 4), anchor("F", 4)]), [dominant, tritone], options)
 }
 
@@ -40,13 +40,13 @@ test "the tree shows whose time each chord took" {
 
 test "a long chain is written in full" {
   outline = in_c([anchor("C", 16, marks: [15])])
-  progression = elaborate.expand(outline, [presets.fifth_above], busyness(5))
+  progression = elaborate.expand(outline, [presets.fifth_above], options_for(5))
   expect progression.explain(progression.chords[0])
     == "C (anchor) > G (fifth above) > Dm (fifth above) > Am (fifth above) > Em (fifth above)"
 }
 
 test "a parallel key is named as a borrowed one" {
-  options = Options { ..busyness(1), substitution_percent: 100 }
+  options = options_for(1, substitution_percent: 100)
   progression = elaborate.expand(in_c([anchor("F", 4, marks: [])]), [presets.from_minor], options)
   expect progression.explain(progression.chords[0])
     == "F (anchor) > Fm (from the minor, in C minor)"
@@ -67,7 +67,7 @@ test "symbols are spelled for the outline's scale, even in a borrowed key" {
   }
 
   outline = Outline { scale: Scale.parse("D major"), anchors: [anchor("D", 4, marks: [3])] }
-  progression = elaborate.expand(outline, [mediant], busyness(2))
+  progression = elaborate.expand(outline, [mediant], options_for(2))
   expect "{progression}" == "F#7:2 D:2"
   expect progression.explain(progression.chords[0]) == "D (anchor) > F#7 (mediant, in D minor)"
   expect progression.tree_text().lines()[1] == "  0..2 F#7 (mediant, in D minor) before D"

@@ -1,81 +1,75 @@
 import elaborate { Length, Melody, Meter, Note, Options, Outline, Position, Rule, Scale, Tick }
 import ../presets { dominant, falling_third, neighbor, repeat, third_below, two_five }
-import ./helpers { anchor, as_loop, bars_of, in_c, in_meter, outcomes }
-
-const plain: Options = Options { busyness: 3, min_length: 1, substitution_percent: 0 }
-const substituting: Options = Options { ..plain, substitution_percent: 100 }
+import ./helpers {
+  anchor, as_loop, bars_of, in_c, in_meter, options_for, outcomes, tally, under_an_f,
+}
 
 expect not in_c([]).is_loop
 
 test "a loop with no anchors has no chords" {
-  progression = elaborate.expand(as_loop(in_c([])), [dominant], plain)
+  progression = elaborate.expand(as_loop(in_c([])), [dominant], options_for(3))
   expect progression.chords.is_empty() and progression.shortfall == 3
 }
 
-// The C at ticks 2 to 4 becomes Am unless it's under the F, which is a semitone above Am's fifth.
-fn under_an_f(start: Tick, length: Length, is_accented: Bool = true) -> Outline {
-  Outline {
-    ..in_c([anchor("G", 2), anchor("C", 2, marks: []), anchor("Em", 4)]),
-    melody: Melody {
-      notes: [Note { pitch: 65, start, length, is_accented }],
-      clashes: [:above_any_tone(1)],
-    },
-  }
+// The C at ticks 2 to 4 becomes Am, unless that would clash.
+fn g_c_em() -> Outline {
+  in_c([anchor("G", 2), anchor("C", 2, marks: []), anchor("Em", 4)])
 }
 
 fn is_substituted(outline: Outline) -> Bool {
-  found = outcomes(outline, [third_below], substituting)
+  found = outcomes(outline, [third_below], options_for(3, substitution_percent: 100))
   expect found == ["G:2 Am:2 Em:4"] or found == ["G:2 C:2 Em:4"]
   found == ["G:2 Am:2 Em:4"]
 }
 
 test "a note that's held past the end of a loop sounds over its start" {
-  expect is_substituted(as_loop(under_an_f(start: 7, length: 3)))
+  expect is_substituted(as_loop(under_an_f(g_c_em(), start: 7, length: 3)))
 
-  outline = under_an_f(start: 7, length: each(4, 20, 1 << 56))
+  outline = under_an_f(g_c_em(), start: 7, length: each(4, 20, 1 << 56))
   expect is_substituted(outline) and not is_substituted(as_loop(outline))
 }
 
 test "a note that starts after the end of a loop isn't played" {
-  expect is_substituted(as_loop(under_an_f(start: each(8, 10, 1 << 56), length: 8)))
+  expect is_substituted(as_loop(under_an_f(g_c_em(), start: each(8, 10, 1 << 56), length: 8)))
 }
 
 test "a note that's held over is accented only if it was where it started" {
   // The groups start at the even ticks.
   meter = Meter { ..bars_of([2, 2]), accents_melody: true }
   start = each(6, 7)
-  outline = Outline { ..under_an_f(start, length: 5, is_accented: false), meter }
+  outline = Outline { ..under_an_f(g_c_em(), start, length: 5, is_accented: false), meter }
   expect is_substituted(as_loop(outline)) == (start == 7)
 }
 
 test "a division that makes the first chord repeat the last is a last resort" {
   outline = in_c([anchor("Am", 4), anchor("C", 8)])
-  expect outcomes(as_loop(outline), [falling_third], plain) == ["Am:2 F:2 C:8"]
-  expect outcomes(outline, [falling_third], plain) == ["Am:4 C:4 Am:4"]
+  expect outcomes(as_loop(outline), [falling_third], options_for(3)) == ["Am:2 F:2 C:8"]
+  expect outcomes(outline, [falling_third], options_for(3)) == ["Am:4 C:4 Am:4"]
 
   short = in_c([anchor("Am", 1), anchor("C", 8)])
-  expect outcomes(as_loop(short), [falling_third], plain) == ["Am:1 C:4 Am:4"]
+  expect outcomes(as_loop(short), [falling_third], options_for(3)) == ["Am:1 C:4 Am:4"]
 }
 
 test "a substitution at either end never makes the first chord repeat the last" {
   (fixed, free) = (anchor("Am", 4), anchor("C", 4, marks: []))
   outline = in_c([fixed, anchor("G", 4), free])
-  expect outcomes(as_loop(outline), [third_below], substituting) == ["Am:4 G:4 C:4"]
-  expect outcomes(outline, [third_below], substituting) == ["Am:4 G:4 Am:4"]
+  options = options_for(3, substitution_percent: 100)
+  expect outcomes(as_loop(outline), [third_below], options) == ["Am:4 G:4 C:4"]
+  expect outcomes(outline, [third_below], options) == ["Am:4 G:4 Am:4"]
 
   reversed = in_c([free, anchor("G", 4), fixed])
-  expect outcomes(as_loop(reversed), [third_below], substituting) == ["C:4 G:4 Am:4"]
-  expect outcomes(reversed, [third_below], substituting) == ["Am:4 G:4 Am:4"]
+  expect outcomes(as_loop(reversed), [third_below], options) == ["C:4 G:4 Am:4"]
+  expect outcomes(reversed, [third_below], options) == ["Am:4 G:4 Am:4"]
 }
 
 test "a loop of one chord already repeats itself" {
   free = as_loop(in_c([anchor("C", 8, marks: [])]))
-  expect outcomes(free, [third_below], Options { ..substituting, busyness: 1 }) == ["Am:8"]
+  expect outcomes(free, [third_below], options_for(1, substitution_percent: 100)) == ["Am:8"]
 
   // C F C has one repeat too, where C C has two.
   outline = as_loop(in_c([anchor("C", 8)]))
-  expect outcomes(outline, [neighbor, repeat], plain) == ["C:2 F:2 C:4"]
-  expect outcomes(outline, [neighbor, falling_third], plain).has("C:2 F:2 C:4")
+  expect outcomes(outline, [neighbor, repeat], options_for(3)) == ["C:2 F:2 C:4"]
+  expect outcomes(outline, [neighbor, falling_third], options_for(3)).has("C:2 F:2 C:4")
 }
 
 test "the last chord gets another turn when the first changes" {
@@ -83,16 +77,15 @@ test "the last chord gets another turn when the first changes" {
   enter = Rule { ..falling_third, parts: falling_third.parts.reversed(), degrees: [6] }
   leave = Rule { ..falling_third, degrees: [1, 5] }
   outline = as_loop(in_c([anchor("Am", 4, marks: [3]), anchor("G", 2), anchor("C", 8)]))
-  expect outcomes(outline, [enter, leave], Options { ..plain, busyness: 5 })
-    == ["F:2 Am:2 G:2 C:4 Am:4"]
+  expect outcomes(outline, [enter, leave], options_for(5)) == ["F:2 Am:2 G:2 C:4 Am:4"]
 }
 
 test "the first chord may be prepared at the end of the last chord's time" {
   outline = in_c([anchor("C", 4), anchor("F", 8)])
-  expect outcomes(as_loop(outline), [dominant], plain) == ["C:4 F:4 G7:4"]
-  expect outcomes(outline, [dominant], plain) == ["C:2 C7:2 F:8"]
+  expect outcomes(as_loop(outline), [dominant], options_for(3)) == ["C:4 F:4 G7:4"]
+  expect outcomes(outline, [dominant], options_for(3)) == ["C:2 C7:2 F:8"]
 
-  progression = elaborate.expand(as_loop(outline), [dominant], plain)
+  progression = elaborate.expand(as_loop(outline), [dominant], options_for(3))
   expect progression.explain(progression.chords[2]) == "C (anchor) > G7 (dominant)"
   expect progression.tree_text() == """
     0..4 C (anchor)
@@ -104,57 +97,50 @@ test "the first chord may be prepared at the end of the last chord's time" {
 
 test "a loop of one chord prepares itself" {
   outline = in_c([anchor("C", 8)])
-  options = Options { ..plain, busyness: 2 }
+  options = options_for(2)
   expect outcomes(as_loop(outline), [dominant], options) == ["C:4 G7:4"]
   expect outcomes(outline, [dominant], options) == ["C:8"]
   expect elaborate.expand(outline, [dominant], options).shortfall == 1
 }
 
-// Counts the seeds, out of 1,000, that give these chords.
-fn times(outline: Outline, rules: [Rule], options: Options, chords: Str) -> Int {
-  List
-    .filled_by(1000, seed => elaborate.expand(outline, rules, Options { ..options, seed }))
-    .count(progression => "{progression}" == chords)
-}
-
 test "a loop of one chord is as likely to be prepared at either end" {
   outline = as_loop(in_c([anchor("C", 8, marks: [])]))
-  options = Options { ..plain, busyness: 2 }
+  options = options_for(2)
   expect outcomes(outline, [dominant], options) == ["C:4 G7:4", "G7:4 C:4"]
-  expect 450 <= times(outline, [dominant], options, "C:4 G7:4") <= 550
+  expect 450 <= tally(outline, [dominant], options).times("C:4 G7:4") <= 550
 }
 
 test "a turnaround has the odds of any other preparation" {
   outline = as_loop(in_c([anchor("C", 1), anchor("F", 4, marks: [])]))
-  rules: List<Rule> = [dominant, falling_third]
-  expect 450 <= times(outline, rules, plain, "C:1 F:2 Dm:2") <= 550
-  expect 200 <= times(outline, rules, plain, "C:1 C7:2 F:2") <= 300
-  expect 200 <= times(outline, rules, plain, "C:1 F:2 G7:2") <= 300
+  results = tally(outline, [dominant, falling_third], options_for(3))
+  expect 450 <= results.times("C:1 F:2 Dm:2") <= 550
+  expect 200 <= results.times("C:1 C7:2 F:2") <= 300
+  expect 200 <= results.times("C:1 F:2 G7:2") <= 300
 }
 
 test "a turnaround follows the meter" {
   outline = as_loop(in_meter(bars_of([3]), [anchor("C", 3), anchor("F", 9)]))
-  options = Options { ..plain, busyness: 4, seed: each(0..20) }
+  options = options_for(4, seed: each(0..20))
   expect elaborate.expand(outline, [two_five], options).chart()
     == "| C . . | F . . | Dm7 . . | G7 . . |"
 }
 
 test "a loop leads back to its pickup" {
   outline = as_loop(in_meter(bars_of([2, 2], pickup: 1), [anchor("G7", 1), anchor("C", 7)]))
-  progression = elaborate.expand(outline, [dominant], Options { ..plain, seed: each(0..20) })
+  progression = elaborate.expand(outline, [dominant], options_for(3, seed: each(0..20)))
   expect "{progression}" == "G7:1 C:4 D7:3" and progression.chart() == "| G7 | C . . . | D7 . . |"
   expect progression.position(progression.chords[2]) == Position { bar: 2, beat: 1, ticks: 0 }
 }
 
 test "there's no turnaround unless a rule prepares the start" {
   outline = as_loop(in_c([anchor("C", 4), anchor("F", 8)]))
-  expect outcomes(outline, [Rule { ..dominant, degrees: [4] }], plain) == ["C:2 C7:2 F:8"]
-  expect outcomes(outline, [dominant], Options { ..plain, busyness: 2 }) == ["C:4 F:8"]
+  expect outcomes(outline, [Rule { ..dominant, degrees: [4] }], options_for(3)) == ["C:2 C7:2 F:8"]
+  expect outcomes(outline, [dominant], options_for(2)) == ["C:4 F:8"]
 }
 
 test "later rules don't undo a turnaround" {
   to_tonic = Rule { ..dominant, degrees: [1] }
-  options = Options { ..plain, busyness: 4 }
+  options = options_for(4)
 
   // Neither Am nor Em may come between G7 and C, which leaves only a repeat of G7.
   enter = Rule { ..falling_third, parts: falling_third.parts.reversed(), degrees: [1] }

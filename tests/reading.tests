@@ -2,10 +2,10 @@ import elaborate { Intervals, Meter, Options, Outline, Position, Progression, Sc
 import random
 import ../presets
 import ./counting { count_out, draw_meter }
-import ./helpers { anchor, bars_of, busyness, in_c, in_meter }
+import ./helpers { anchor, bars_of, in_c, in_meter, options_for }
 
 // With no rules, the chords are just the anchors.
-fn as_written(outline: Outline) -> Progression { elaborate.expand(outline, [], busyness(0)) }
+fn as_written(outline: Outline) -> Progression { elaborate.expand(outline, [], options_for(0)) }
 
 fn positions(progression: Progression) -> List<Position> {
   progression.chords.map(timed => progression.position(timed) else panic("there's a meter"))
@@ -59,7 +59,7 @@ test "a chord that has no name takes one cell of a chart" {
     scale: Scale { tonic: 2, mode: Intervals.of([0, 3, 5, 7, 10]) },
   }
 
-  options = Options { ..busyness(2), substitution_percent: 0, seed: each(0..10) }
+  options = options_for(2, seed: each(0..10))
   expect elaborate.expand(outline, [presets.fifth_above], options).chart()
     == "| C(0-5-9) . . . | Dm . . . |"
 }

@@ -1,7 +1,7 @@
 import elaborate { Melody, Note, Options, Outline, Part, Rule }
 import ../modes
 import ../qualities
-import ./helpers { anchor, in_c, outcomes }
+import ./helpers { anchor, fall, in_c, options_for, outcomes, tally }
 
 const tritone: Rule = Rule {
   name: "tritone",
@@ -16,30 +16,22 @@ const from_minor: Rule = Rule {
   parts: [Part { root: :steps(0), tones: :triad, key: :parallel(modes.minor) }],
 }
 
-fn always_substitute(busyness: Size) -> Options {
-  Options { busyness, min_length: 1, substitution_percent: 100 }
-}
-
 test "only an anchor with no mark is substituted, and only once" {
   outline = in_c([anchor("D7", 4), anchor("G7", 4, marks: [])])
-  expect outcomes(outline, [tritone], always_substitute(9)) == ["D7:4 Db7:4"]
+  expect outcomes(outline, [tritone], options_for(9, substitution_percent: 100)) == ["D7:4 Db7:4"]
 }
 
 test "substitutions are as common as the options say" {
-  (substitution_percent, fewest, most) = each((0, 0, 0), (25, 200, 300), (100, 1000, 1000))
+  (percent, fewest, most) = each((0, 0, 0), (25, 200, 300), (100, 1000, 1000))
   outline = in_c([anchor("G7", 4, marks: [])])
-  var substituted = 0
-  for seed in 0..1000 {
-    options = Options { busyness: 1, min_length: 1, substitution_percent, seed }
-    if "{elaborate.expand(outline, [tritone], options)}" == "Db7:4" { substituted += 1 }
-  }
-
-  expect fewest <= substituted <= most
+  results = tally(outline, [tritone], options_for(1, substitution_percent: percent))
+  expect fewest <= results.times("Db7:4") <= most
 }
 
 test "every anchor, and every chord that a division makes, gets its chance" {
   anchors = ["D7", "G7", "C7", "F7"].map(symbol => anchor(symbol, 4, marks: []))
-  expect outcomes(in_c(anchors), [tritone], always_substitute(4)) == ["Ab7:4 Db7:4 Gb7:4 B7:4"]
+  expect outcomes(in_c(anchors), [tritone], options_for(4, substitution_percent: 100))
+    == ["Ab7:4 Db7:4 Gb7:4 B7:4"]
 
   parts = [9, 2, 7].map(distance => Part {
     root: :semitones(distance),
@@ -50,7 +42,7 @@ test "every anchor, and every chord that a division makes, gets its chance" {
   expect outcomes(
     in_c([anchor("F", 4), anchor("C", 4)]),
     [dominants, tritone],
-    always_substitute(5),
+    options_for(5, substitution_percent: 100),
   ) == ["F:1 Eb7:1 Ab7:1 Db7:1 C:4"]
 }
 
@@ -66,41 +58,47 @@ test "a substitution that clashes is rejected, and another is tried" {
   }
 
   outline = Outline { ..in_c([anchor("G7", 4, marks: [])]), melody }
-  expect outcomes(outline, [tritone], always_substitute(1)) == ["G7:4"]
-  expect outcomes(outline, [tritone, from_minor], always_substitute(1)) == ["Gm:4"]
+  expect outcomes(outline, [tritone], options_for(1, substitution_percent: 100)) == ["G7:4"]
+  expect outcomes(outline, [tritone, from_minor], options_for(1, substitution_percent: 100))
+    == ["Gm:4"]
 }
 
 test "a borrowed chord is elaborated in the key that it came from" {
-  fall = Rule {
-    name: "fall",
-    action: :replace,
-    parts: [Part {}, Part { root: :steps(-2), tones: :triad }],
-  }
-
-  expect outcomes(in_c([anchor("F", 4, marks: [])]), [from_minor, fall], always_substitute(2))
-    == ["Fm:2 Ddim:2"]
+  expect outcomes(
+    in_c([anchor("F", 4, marks: [])]),
+    [from_minor, fall],
+    options_for(2, substitution_percent: 100),
+  ) == ["Fm:2 Ddim:2"]
 }
 
 test "the unmarked part of an anchor can be substituted" {
   twice = Rule { name: "twice", action: :replace, parts: [Part {}, Part {}] }
-  expect outcomes(in_c([anchor("F", 4)]), [twice, from_minor], always_substitute(2)) == ["F:2 Fm:2"]
+  expect outcomes(
+    in_c([anchor("F", 4)]),
+    [twice, from_minor],
+    options_for(2, substitution_percent: 100),
+  ) == ["F:2 Fm:2"]
 }
 
 test "a substitution that changes nothing isn't recorded" {
   outline = in_c([anchor("Fm", 4, marks: [])])
-  expect elaborate.expand(outline, [from_minor], always_substitute(1)).tree.nodes.size == 1
+  expect elaborate.expand(
+    outline,
+    [from_minor],
+    options_for(1, substitution_percent: 100),
+  ).tree.nodes.size == 1
 }
 
 test "a substitute has to be a different chord, and not only in a different key" {
   rule = Rule { ..from_minor, parts: [Part { key: :parallel(modes.minor) }] }
-  options = Options { ..always_substitute(1), seed: each(0..20) }
+  options = options_for(1, substitution_percent: 100, seed: each(0..20))
   progression = elaborate.expand(in_c([anchor("G", 4, marks: [])]), [rule], options)
   expect progression.tree_text() == "0..4 G (anchor)"
 }
 
 test "a substitution never adds a repeat, on either side" {
   free = anchor("G7", 4, marks: [])
-  options = always_substitute(each(2, 9))
+  options = options_for(each(2, 9), substitution_percent: 100)
   expect outcomes(in_c([anchor("Db7", 4), free]), [tritone], options) == ["Db7:4 G7:4"]
   expect outcomes(in_c([free, anchor("Db7", 4)]), [tritone], options) == ["G7:4 Db7:4"]
 
@@ -111,7 +109,8 @@ test "a substitution never adds a repeat, on either side" {
 
 test "a substitution may trade one repeat for another" {
   outline = in_c([anchor("G7", 4), anchor("G7", 4, marks: []), anchor("Db7", 4)])
-  expect outcomes(outline, [tritone], always_substitute(3)) == ["G7:4 Db7:4 Db7:4"]
+  expect outcomes(outline, [tritone], options_for(3, substitution_percent: 100))
+    == ["G7:4 Db7:4 Db7:4"]
 }
 
 test "a chord from a borrowed key is rejected if it clashes, even where the anchor was the same" {
@@ -125,6 +124,6 @@ test "a chord from a borrowed key is rejected if it clashes, even where the anch
   borrowed = Part { tones: :seventh, key: :parallel(modes.mixolydian) }
   borrow = Rule { name: "borrow", action: :replace, parts: [Part {}, borrowed] }
   outline = Outline { ..in_c([anchor("C7", 4)]), melody }
-  expect outcomes(outline, [borrow], always_substitute(2))
+  expect outcomes(outline, [borrow], options_for(2, substitution_percent: 100))
     == [if start == 0 { "C7:2 C7:2" } else { "C7:4" }]
 }

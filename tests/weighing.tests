@@ -1,17 +1,18 @@
 import elaborate { Anchor, Options, Outline, Progression, Rule, Scale, Tick }
 import random
 import ../presets
-import ./helpers { in_c }
+import ./helpers { in_c, options_for, tally }
 
-// Only the first anchor is long enough to divide, and one more chord is wanted.
-fn divide_once(outline: Outline, rules: [Rule], seed: Int) -> Progression {
-  options = Options { busyness: 3, min_length: 1, substitution_percent: 0, seed }
-  elaborate.expand(outline, rules, options)
+// Only the first anchor is long enough to divide, so this asks for just one rule to be applied.
+const divide_once: Options = options_for(3)
+
+fn rule_applied(progression: Progression) -> Text {
+  progression.tree.nodes[2].cause?.rule else panic("a rule made it")
 }
 
 // A rule that would repeat a chord is a last resort, so it isn't in the draw.
 fn fits(outline: Outline, rule: Rule) -> Bool {
-  [a, b, c] = divide_once(outline, [rule], seed: 0).chords else return false
+  [a, b, c] = elaborate.expand(outline, [rule], divide_once).chords else return false
   [(a.chord, b.chord), (b.chord, c.chord)].all(
     ((before, chord)) => chord.root != before.root or not before.pitches().has_all(chord.pitches())
   )
@@ -32,16 +33,11 @@ test "of the rules that fit, each is chosen in proportion to its weight" {
   total = rules.filter(rule => fits(outline, rule)).sum(rule => Int(rule.weight))
   if total == 0 { return }
 
-  var times = Map<Text, Int>()
-  for seed in 0..1000 {
-    cause = divide_once(outline, rules, seed).tree.nodes[2].cause else panic("a rule made it")
-    times.increment(cause.rule)
-  }
-
+  results = tally(outline, rules, divide_once, rule_applied)
   for rule in rules {
     expected = if fits(outline, rule) { 1000 * Int(rule.weight) / total } else { 0 }
 
     // That's nearly four standard deviations.
-    expect ((times.get(rule.name) else 0) - expected).abs() <= 60
+    expect (results.times(rule.name) - expected).abs() <= 60
   }
 }
