@@ -1,4 +1,4 @@
-import elaborate { Options, Part, Rule }
+import elaborate { Part, Rule }
 import ../qualities
 import ./helpers { anchor, fall, in_c, options_for, outcomes, tally }
 

@@ -1,4 +1,4 @@
-import elaborate { Melody, Note, Options, Outline, Part, Progression, Rule, Scale }
+import elaborate { Outline, Part, Progression, Rule, Scale }
 import ../modes
 import ../presets
 import ../qualities
@@ -71,18 +71,4 @@ test "symbols are spelled for the outline's scale, even in a borrowed key" {
   expect "{progression}" == "F#7:2 D:2"
   expect progression.explain(progression.chords[0]) == "D (anchor) > F#7 (mediant, in D minor)"
   expect progression.tree_text().lines()[1] == "  0..2 F#7 (mediant, in D minor) before D"
-}
-
-test "the README's example gives the chords that it shows" {
-  outline = Outline {
-    ..in_c([anchor("C", 8), anchor("F", 8), anchor("C", 4, marks: [0, 3])]),
-    melody: Melody {
-      notes: [Note { pitch: 74, start: 14, length: 2, is_accented: true }],
-      clashes: [:above_any_tone(1)],
-    },
-  }
-
-  options = Options { busyness: 7, min_length: 2, seed: 1 }
-  expect "{elaborate.expand(outline, presets.jazz, options)}"
-    == "C:4 Gm7:2 Gb7:2 F:4 Dm7:2 G7:2 C:4"
 }

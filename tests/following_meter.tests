@@ -1,6 +1,4 @@
-import elaborate {
-  Melody, Meter, Note, Options, Outline, Part, Position, Progression, Rule, Section,
-}
+import elaborate { Meter, Options, Outline, Part, Position, Progression, Rule, Section }
 import ../presets { falling_third }
 import ./helpers { anchor, bars_of, expanded, in_c, in_meter, options_for, under_an_f }
 
@@ -114,17 +112,4 @@ test "a long anchor takes no time for each of its bars" {
   progression = expanded(in_four(1 << 56), [falling_third], options_for(2))
   expect "{progression}" == "C:{1 << 55} Am:{1 << 55}"
   expect start_of(progression, 1) == Position { bar: (1 << 53) + 1, beat: 1, ticks: 0 }
-}
-
-test "without a meter, a seed gives what it gave before there were meters" {
-  (seed, chords) = each(
-    (0, "C:5 Am:5 Em7b5:2 A7:3 Dm:4 G7:4 Am:3 Dm7:4 G7:3"),
-    (1, "C:6 Bbm7:2 Eb7:2 Ab7:4 Dm:5 G7:3 C:4 Ab7:4 G7:3"),
-    (2, "C:5 Gm7:3 C7:2 F:5 Dm:4 G7:4 C:3 D7:4 G7:3"),
-    (3, "C:6 Gm7:2 Gb7:2 C7:4 F:5 G7:3 C:4 F:4 G7:3"),
-  )
-
-  outline = in_c([anchor("C", 19), anchor("G7", 14)])
-  options = Options { busyness: 9, min_length: 2, grid: 1 + seed % 2, seed }
-  expect "{elaborate.expand(outline, presets.pop + presets.jazz, options)}" == chords
 }

@@ -1,7 +1,7 @@
 // A slow model of how a progression is written. It counts along the letters as a player does, and
 // trusts only how the scale spells its own triads and the roots outside it. That has its own tests.
 
-import elaborate { Chord, Node, NodeId, Part, PitchClass, Progression, Rule }
+import elaborate { Chord, NodeId, Part, PitchClass, Progression, Rule }
 
 // How a node's root and the tonic of its key are written.
 type Names { root: Text, tonic: Text }

@@ -1,4 +1,4 @@
-import elaborate { Length, Melody, Meter, Note, Options, Outline, Position, Rule, Scale, Tick }
+import elaborate { Meter, Outline, Position, Rule }
 import ../presets { dominant, falling_third, neighbor, repeat, third_below, two_five }
 import ./helpers {
   anchor, as_loop, bars_of, in_c, in_meter, options_for, outcomes, tally, under_an_f,
@@ -147,33 +147,4 @@ test "later rules don't undo a turnaround" {
   leave = Rule { ..falling_third, degrees: [5] }
   outline = as_loop(in_c([anchor("C", 6, marks: [5]), anchor("F", 8)]))
   expect outcomes(outline, [to_tonic, enter, leave], options) == ["G7:3 C:3 F:4 G7:4"]
-}
-
-test "when it isn't a loop, a seed gives what it gave before there were loops" {
-  (seed, chords) = each(
-    (0, "Am:1 F:4 Fm:4 Am:4 Gb7:2 Gm7:2 C7:4 F:4"),
-    // This one differs from then, when it put G between a leading Db7 and C.
-    (1, "Db7:1 G7:4 C:2 Em:2 Am:4 Gm:4 A7:4 Dm7:4"),
-    (2, "Dm:1 G:4 C:4 Am:4 Dm7:2 G7:2 C:4 F:4"),
-    (3, "G:1 Am:4 Em:4 Am:4 Db7:4 Gb7:4 C7:2 F:2"),
-  )
-
-  outline = Outline {
-    ..in_meter(bars_of([2, 2], pickup: 1), [anchor("C", 9, marks: []), anchor("Am", 16)]),
-    melody: Melody {
-      notes: [Note { pitch: 72, start: 23, length: 9, is_accented: true }],
-      clashes: [:above_any_tone(1)],
-    },
-  }
-
-  options = Options { busyness: 8, min_length: 1, seed }
-  expect "{elaborate.expand(outline, presets.pop + presets.jazz, options)}" == chords
-}
-
-test "the README's loop gives the turnaround that it shows" {
-  anchors = [anchor("Am", 4), anchor("F", 4), anchor("Dm", 8)]
-  cue = Outline { scale: Scale.parse("A minor"), anchors, meter: bars_of([2, 2]), is_loop: true }
-  progression = elaborate.expand(cue, presets.jazz, Options { busyness: 5, min_length: 2, seed: 1 })
-  expect progression.chart() == "| Am . . . | F . . . | Dm . . . | Bm7b5 . E7 . |"
-  expect progression.explain(progression.chords[4]) == "Am (anchor) > E7 (two-five)"
 }

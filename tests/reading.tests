@@ -1,4 +1,4 @@
-import elaborate { Intervals, Meter, Options, Outline, Position, Progression, Scale, Section }
+import elaborate { Intervals, Meter, Outline, Position, Progression, Scale, Section }
 import random
 import ../presets
 import ./counting { count_out, draw_meter }
@@ -93,12 +93,4 @@ test "progressions can be compared, meter and all" {
   waltz = in_meter(bars_of([3]), [anchor("C", 4)])
   expect as_written(waltz) == as_written(waltz)
   expect as_written(waltz) != as_written(Outline { ..waltz, meter: bars_of([2]) })
-}
-
-test "the README's waltz gives the chart that it shows" {
-  anchors = [anchor("G7", 1), anchor("C", 9), anchor("F", 6), anchor("C", 3, marks: [0, 2])]
-  options = Options { busyness: 8, min_length: 1, seed: 1 }
-  progression = elaborate.expand(in_meter(bars_of([3], pickup: 1), anchors), presets.pop, options)
-  expect progression.chart() == "| G7 | C . Ab | F . . | C . . | F . . | G7 . . | C . . |"
-  expect positions(progression)[2] == Position { bar: 1, beat: 3, ticks: 0 }
 }

@@ -1,4 +1,4 @@
-import elaborate { Length, Options, Rule }
+import elaborate { Options, Rule }
 import ../presets { dominant, fifth_above, plagal, related_two }
 import ./helpers { anchor, as_loop, in_c, options_for, outcomes }
 

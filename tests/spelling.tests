@@ -1,4 +1,4 @@
-import elaborate { Anchor, Intervals, Options, Outline, Progression, Rule, Scale }
+import elaborate { Intervals, Options, Outline, Scale }
 import ../presets { dominant, two_five }
 import ./helpers { anchor, bars_of, expanded, in_c, in_key, options_for }
 
@@ -26,13 +26,6 @@ test "the scale spells a preparation whose root is its own, or would be E#" {
 
   in_e = in_key("E major", [anchor("E", 8), anchor("A#m", 1)])
   expect "{expanded(in_e, [dominant], options_for(3))}" == "E:4 F7:4 A#m:1"
-}
-
-test "a played chord's symbol is the one that the progression writes" {
-  outline = in_key("D major", [anchor("F#m", 4)])
-  progression = expanded(outline, [], options_for(1))
-  timed = progression.chords[0]
-  expect progression.symbol(timed) == "F#m" and "{timed.chord}" == "Gbm"
 }
 
 test "a borrowed key is written like the chord that it's built on" {

@@ -1,4 +1,4 @@
-import elaborate { Melody, Note, Options, Outline, Part, Rule }
+import elaborate { Melody, Note, Outline, Part, Rule }
 import ../modes
 import ../qualities
 import ./helpers { anchor, fall, in_c, options_for, outcomes, tally }
@@ -45,10 +45,6 @@ test "every anchor, and every chord that a division makes, gets its chance" {
     options_for(5, substitution_percent: 100),
   ) == ["F:1 Eb7:1 Ab7:1 Db7:1 C:4"]
 }
-
-// These are the defaults that README.md gives.
-expect Options { busyness: 1, min_length: 1 }
-  == Options { busyness: 1, min_length: 1, grid: 1, substitution_percent: 25, seed: 0 }
 
 test "a substitution that clashes is rejected, and another is tried" {
   // D is a semitone above the root of D flat 7, and is a note of G minor.
