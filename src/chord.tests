@@ -35,11 +35,21 @@ test "other text is refused" {
   expect Chord.parse(symbol) fails UnknownChord { .. }
 }
 
+test "a chord that has no name isn't read back, and the refusal quotes it" {
+  answer = "{Chord.parse("C(0-5-9)")}" catch e { "{e}" }
+  expect answer == `"C(0-5-9)" isn't a known chord symbol`
+}
+
 test "a voicing starts on the first root at or above the lowest note" {
   chord = Chord.parse("G7")
   expect chord.voicing(u8(each(44..56))) == [55, 59, 62, 65]
   expect chord.voicing(56) == [67, 71, 74, 77]
   expect chord.voicing(0) == [7, 11, 14, 17]
+}
+
+test "a voicing isn't kept within MIDI's range" {
+  expect Chord.parse("Abmaj7").voicing(105) == [116, 120, 123, 127]
+  expect Chord.parse("Amaj7").voicing(106) == [117, 121, 124, 128]
 }
 
 expect Chord.parse("Cb") == Chord.parse("B")

@@ -66,6 +66,11 @@ expect Scale.parse("F# major") == Scale { tonic: 6, mode: modes.major }
 expect Scale.parse("C") fails UnknownScale { .. }
 expect Scale.parse("major") fails UnknownScale { .. }
 
+test "the refusal of a scale quotes its name" {
+  answer = "{Scale.parse("C blues")}" catch e { "{e}" }
+  expect answer == `"C blues" isn't a known scale`
+}
+
 // These have four or five sharps or flats, and none of them needs a Cb or an E#.
 expect chords_of("D# phrygian", 3) == "D#m E F# G#m A#dim B C#m"
 expect chords_of("D# locrian", 3) == "D#dim E F#m G#m A B C#m"

@@ -2,7 +2,7 @@ import elaborate { Outline, Part, Progression, Rule, Scale }
 import ../modes
 import ../presets
 import ../qualities
-import ./helpers { anchor, in_c, options_for }
+import ./helpers { anchor, expanded, in_c, options_for }
 
 fn sample() -> Progression {
   dominant = Rule {
@@ -36,6 +36,11 @@ test "the tree shows whose time each chord took" {
         2..4 Gb7 (tritone)
     4..8 F (anchor)
     """
+}
+
+test "with no anchors, the progression and its tree are written as nothing" {
+  progression = expanded(in_c([]), presets.pop, options_for(2))
+  expect "{progression}" == "" and progression.tree_text() == "" and progression.shortfall == 2
 }
 
 test "a long chain is written in full" {

@@ -1,4 +1,4 @@
-import elaborate { Meter, Outline, Position, Rule }
+import elaborate { Meter, Outline, Part, Position, Rule }
 import ../presets { dominant, falling_third, neighbor, repeat, third_below, two_five }
 import ./helpers {
   anchor, as_loop, bars_of, in_c, in_meter, options_for, outcomes, tally, under_an_f,
@@ -70,6 +70,16 @@ test "a loop of one chord already repeats itself" {
   outline = as_loop(in_c([anchor("C", 8)]))
   expect outcomes(outline, [neighbor, repeat], options_for(3)) == ["C:2 F:2 C:4"]
   expect outcomes(outline, [neighbor, falling_third], options_for(3)).has("C:2 F:2 C:4")
+}
+
+test "in a loop of one chord, the new chords are each other's only neighbors" {
+  outline = as_loop(in_c([anchor("C", 8, marks: [])]))
+  fourth_above = Part { root: :steps(3), tones: :triad }
+  away = Rule { name: "away", action: :replace, parts: [fourth_above, fourth_above] }
+  expect outcomes(outline, [away], options_for(2)) == ["F:4 F:4"]
+
+  // F F has two repeats as it goes round, where C had one.
+  expect outcomes(outline, [away, falling_third], options_for(2)) == ["C:4 Am:4"]
 }
 
 test "the last chord gets another turn when the first changes" {

@@ -1,6 +1,7 @@
 // The examples in README.md, in its order. When one changes there, change it here too.
 
-import elaborate { Melody, Note, Options, Outline, Position, Scale }
+import elaborate { Melody, Note, Options, Outline, Part, Position, Rule, Scale }
+import ../modes
 import ../presets
 import ./helpers { anchor, bars_of, expanded, in_c, in_key, in_meter, options_for }
 
@@ -50,6 +51,19 @@ test "the README's loop gives the turnaround that it shows" {
   progression = elaborate.expand(cue, presets.jazz, Options { busyness: 5, min_length: 2, seed: 1 })
   expect progression.chart() == "| Am . . . | F . . . | Dm . . . | Bm7b5 . E7 . |"
   expect progression.explain(progression.chords[4]) == "Am (anchor) > E7 (two-five)"
+}
+
+test "the README's own rule precedes the tonic with a chord from the parallel minor" {
+  backdoor = Rule {
+    name: "backdoor",
+    action: :precede,
+    parts: [Part { root: :steps(-1), tones: :seventh, key: :parallel(modes.minor) }],
+    degrees: [1],
+  }
+
+  progression = expanded(in_c([anchor("C", 8, marks: [7])]), [backdoor], options_for(2))
+  expect "{progression}" == "Bb7:4 C:4"
+  expect progression.explain(progression.chords[0]) == "C (anchor) > Bb7 (backdoor, in C minor)"
 }
 
 test "a played chord's symbol is the one that the progression writes" {

@@ -28,6 +28,11 @@ test "the scale spells a preparation whose root is its own, or would be E#" {
   expect "{expanded(in_e, [dominant], options_for(3))}" == "E:4 F7:4 A#m:1"
 }
 
+test "the scale alone spells an anchor, whatever comes after it" {
+  outline = in_c([anchor("F#7", 1), anchor("B7", 1)])
+  expect "{expanded(outline, [], options_for(2))}" == "Gb7:1 B7:1"
+}
+
 test "a borrowed key is written like the chord that it's built on" {
   outline = in_key("Db major", [anchor("Db", 8), anchor("Gb", 1)])
   progression = expanded(outline, [dominant], options_for(3))

@@ -1,5 +1,6 @@
 import elaborate { Melody, Note, Outline, Part, Rule }
 import ../modes
+import ../presets
 import ../qualities
 import ./helpers { anchor, fall, in_c, options_for, outcomes, tally }
 
@@ -19,6 +20,12 @@ const from_minor: Rule = Rule {
 test "only an anchor with no mark is substituted, and only once" {
   outline = in_c([anchor("D7", 4), anchor("G7", 4, marks: [])])
   expect outcomes(outline, [tritone], options_for(9, substitution_percent: 100)) == ["D7:4 Db7:4"]
+}
+
+test "a ninth's tritone substitute is a ninth too" {
+  outline = in_c([anchor("G9", 4, marks: []), anchor("C", 4)])
+  options = options_for(2, substitution_percent: 100)
+  expect outcomes(outline, [presets.tritone_substitute], options) == ["Db9:4 C:4"]
 }
 
 test "substitutions are as common as the options say" {
