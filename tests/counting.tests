@@ -1,20 +1,6 @@
 // Counts out a meter slowly and plainly, from the words of NOTES.md.
 
-import elaborate { Count, Length, Meter, Options, Position, Section, Span, Tick }
-import random
-
-// Its beats and its pickup are on the grid.
-pub fn draw_meter(edit rng: random.Rng, grid: Length) -> Meter {
-  sections = List.filled_by(rng.between(1, 3), _ => Section {
-    beat: grid * rng.between(1, 3),
-    groups: List.filled_by(rng.between(1, 3), _ => Count(rng.between(1, 3))),
-    bars: rng.between(1, 3),
-  })
-
-  bar_length = sections[0].beat * sections[0].groups.sum()
-  pickup = if rng.chance(0.5) { grid * rng.below(bar_length / grid) } else { 0 }
-  Meter { sections, pickup, accents_melody: rng.chance(0.5) }
-}
+import elaborate { Length, Meter, Options, Position, Section, Span, Tick }
 
 // Returns the position of each tick, by writing out one bar after another.
 pub fn count_out(meter: Meter, length: Size) -> List<Position> {

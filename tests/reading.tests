@@ -1,7 +1,8 @@
 import elaborate { Intervals, Meter, Outline, Position, Progression, Scale, Section }
 import random
 import ../presets
-import ./counting { count_out, draw_meter }
+import ./counting { count_out }
+import ./generators { draw_meter }
 import ./helpers { anchor, bars_of, in_c, in_meter, options_for }
 
 // With no rules, the chords are just the anchors.
