@@ -8,12 +8,13 @@ import elaborate {
 import random
 import ../modes
 import ../presets
-import ./audit { audit, is_dominant, is_leading_dominant }
+import ./audit { audit }
 import ./generators {
   draw_dominant_rules, draw_intervals, draw_meter, draw_options, draw_outline, draw_rules,
 }
 import ./helpers { anchor, in_c, in_meter }
-import ./lettering { note_of }
+import ./models/preparations { is_dominant, is_leading_dominant }
+import ./models/spelling { note_of }
 
 // Audits the outline with and without a meter, both as a loop and not.
 fn audit_each_form(edit rng: random.Rng, outline: Outline, rules: [Rule], seed: Int) {

@@ -1,7 +1,7 @@
 import elaborate { Intervals, Meter, Outline, Position, Progression, Scale, Section }
 import random
 import ../presets
-import ./counting { count_out }
+import ./models/meter { count_out }
 import ./generators { draw_meter }
 import ./helpers { anchor, bars_of, in_c, in_meter, options_for }
 

@@ -1,4 +1,4 @@
-// Counts out a meter slowly and plainly, from the words of NOTES.md.
+// A slow model of a meter, which counts it out from the words of README.md and NOTES.md.
 
 import elaborate { Length, Meter, Options, Position, Section, Span, Tick }
 
