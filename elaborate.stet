@@ -6,7 +6,6 @@ import ./src/chord
 import ./src/explanation
 import ./src/melody
 import ./src/meter
-import ./src/notation
 import ./src/outline as outlines
 import ./src/part
 import ./src/pitch
@@ -17,6 +16,7 @@ import ./src/ruler
 import ./src/scale
 import ./src/search
 import ./src/span
+import ./src/spelling
 import ./src/timeline
 import ./src/tree
 
@@ -68,7 +68,7 @@ pub type TimedChord = timeline.TimedChord
 pub type Position = ruler.Position
 pub type Tree = tree.Tree
 pub type Node = tree.Node
-pub type Notation = notation.Notation
+pub type Notation = spelling.Notation
 pub type NodeId = tree.NodeId
 pub type Cause = tree.Cause
 pub type Role = tree.Role

@@ -1,7 +1,7 @@
 // Keeps a progression leading somewhere, by stopping later rules from undoing a preparation.
 
 import ./chord { Chord }
-import ./pitch { transpose }
+import ./pitch { perfect_fifth, transpose }
 import ./rule { Action }
 import ./tree { Node }
 
@@ -25,7 +25,8 @@ pub fn Duty.allows(self, action: Action, children: [Node]) -> Bool {
 // this duty. A dominant that leads can only hand its resolution on to another, as in C7 Gm7 C7 F.
 pub fn Duty.allows_after(self, chord: Chord, last: Chord, target: Chord) -> Bool {
   if not @leads or not chord.is_dominant() { return true }
-  last.is_dominant() or (target.is_dominant() and last.root == transpose(target.root, 7))
+  last.is_dominant()
+    or (target.is_dominant() and last.root == transpose(target.root, perfect_fifth))
 }
 
 // Returns the duty of each child of a chord that has this one.

@@ -2,7 +2,7 @@
 
 import ../modes
 import ./chord { Chord }
-import ./pitch { Intervals, PitchClass, transpose }
+import ./pitch { Intervals, PitchClass, major_third, minor_third, perfect_fifth, transpose }
 import ./scale { Degree, Scale }
 
 // A chord, and the key in which rules go on to elaborate it.
@@ -73,8 +73,9 @@ fn borrowed_key(borrowing: Borrowing, target: Harmony, home: Scale) -> Scale? {
 
 // Only a chord with a third and a perfect fifth can be heard as a tonic.
 fn mode_of(quality: Intervals) -> Intervals? {
-  if not quality.has(7) { return none }
-  if quality.has(4) { modes.major } else if quality.has(3) { modes.minor } else { none }
+  if not quality.has(perfect_fifth) { return none }
+  if quality.has(major_third) { return modes.major }
+  if quality.has(minor_third) { modes.minor } else { none }
 }
 
 // The degree that steps are counted from. Parallel keys match degree for degree, so that the A

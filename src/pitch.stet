@@ -3,6 +3,15 @@
 // 0 is C, 1 is C sharp or D flat, and 11 is B.
 pub type PitchClass = Int where 0 <= it < 12
 
+// Distances in semitones.
+pub const minor_second = 1
+pub const major_second = 2
+pub const minor_third = 3
+pub const major_third = 4
+pub const perfect_fourth = 5
+pub const tritone = 6
+pub const perfect_fifth = 7
+
 // The two pitches, or distances, are a whole number of octaves apart.
 pub spec fn is_same_note(a: Int, b: Int) -> Bool { (a - b) % 12 == 0 }
 
@@ -56,6 +65,7 @@ pub Intervals is Shown {
   fn text(self) -> Text { "({@semitones().map(distance => "{distance}").join(" ")})" }
 }
 
+// Which name a black key is given. spelling.stet makes that choice.
 pub type Spelling = sharps | flats
 
 const sharp_names: List<Text> = ["C", "C#", "D", "D#", "E", "F", "F#", "G", "G#", "A", "A#", "B"]
@@ -66,21 +76,6 @@ pub fn pitch_name(pitch: PitchClass, spelling: Spelling) -> Text {
     :sharps => sharp_names[pitch]
     :flats => flat_names[pitch]
   }
-}
-
-// Returns the pitch's place on the line of fifths, among the twelve from `lowest` up. G is at 1, F
-// sharp at 6 and G flat at -6.
-pub fn fifths_above_c(pitch: PitchClass, lowest: Int) -> Int {
-  lowest + pitch_class(7 * pitch - lowest)
-}
-
-// Returns the place of the name that the pitch has in this spelling.
-pub fn fifths_of(pitch: PitchClass, spelling: Spelling) -> Int {
-  fifths_above_c(pitch, if spelling == :sharps { -1 } else { -6 })
-}
-
-pub fn spelling_at(fifths: Int) -> Spelling {
-  if fifths > 0 { :sharps } else { :flats }
 }
 
 // Reads a name such as "C", "F#" or "Bb" from the start of the text, and returns the rest with it.

@@ -1,12 +1,11 @@
 // Works out the nodes that a rule would put in a chord's place.
 
-import ./chord { Chord }
 import ./explanation { has_role, is_made_by }
-import ./notation { Notation }
-import ./part { Borrowing, Harmony, Share }
+import ./part { Harmony, Share }
 import ./rhythm { Rhythm }
 import ./rule { Rule }
 import ./scale { Scale }
+import ./spelling { Notation }
 import ./tree { Cause, Node, NodeId, Role, Tree }
 
 // One way to share out the time of the chord `host`. The rule is applied to `target`, which is
@@ -97,7 +96,7 @@ fn Rewrite.pieces(self, tree: Tree, home: Scale) -> List<Piece>? {
     }
 
     recipe = @rule.parts[index]
-    notation = notation_of(harmony.chord, recipe.key, role, target, home)
+    notation = Notation.of_part(harmony.chord, recipe.key, role, target, home)
     pieces.push(Piece { harmony, notation, share: recipe.share, role, source: @target })
   }
 
@@ -114,14 +113,4 @@ fn Rewrite.pieces(self, tree: Tree, home: Scale) -> List<Piece>? {
   }
 
   pieces
-}
-
-fn notation_of(chord: Chord, key: Borrowing, role: Role, source: Node, home: Scale) -> Notation {
-  root = match role {
-    :continues => return source.notation
-    :prepares => source.notation.spell_preparation(chord, source.harmony.chord, home)
-    :replaces => home.spelling_of(chord)
-  }
-
-  Notation { root, tonic: source.notation.spell_key(key, home) }
 }

@@ -7,7 +7,6 @@ import ./explanation {
   belongs_under, brings_in_no_clash, has_leaf, has_true_causes, has_true_parents, is_made_by,
   plays_every_leaf, shares_out_time, starts_with_anchors, time_stays_shared_out,
 }
-import ./notation { Notation }
 import ./outline { Outline, OutlineError, check_meter }
 import ./part { Harmony }
 import ./progression { Progression }
@@ -16,6 +15,7 @@ import ./rhythm { Rhythm }
 import ./rule { Rule }
 import ./scale { Scale }
 import ./span { Length }
+import ./spelling { Notation }
 import ./timeline { TimedChord, Timeline, follows_meter, respects, tiles }
 import ./tree { Node, NodeId, Tree }
 

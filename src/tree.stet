@@ -1,9 +1,9 @@
 // The tree that explains a progression. Its roots are the anchors, and its leaves are the chords
 // that sound.
 
-import ./notation { Notation }
 import ./part { Harmony }
 import ./span { Span }
+import ./spelling { Notation }
 
 pub type NodeId = Size
 
