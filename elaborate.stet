@@ -6,6 +6,7 @@ import ./src/chord
 import ./src/explanation
 import ./src/melody
 import ./src/meter
+import ./src/options as settings
 import ./src/outline as outlines
 import ./src/part
 import ./src/pitch
@@ -59,8 +60,8 @@ pub type Root = part.Root
 pub type Tones = part.Tones
 pub type Borrowing = part.Borrowing
 pub type Share = part.Share
-pub type Options = search.Options
-pub type Percent = search.Percent
+pub type Options = settings.Options
+pub type Percent = settings.Percent
 
 // The result
 pub type Progression = progression.Progression

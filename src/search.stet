@@ -7,6 +7,7 @@ import ./explanation {
   belongs_under, brings_in_no_clash, has_leaf, has_true_causes, has_true_parents, is_made_by,
   plays_every_leaf, shares_out_time, starts_with_anchors, time_stays_shared_out,
 }
+import ./options { Options }
 import ./outline { Outline, OutlineError, check_meter }
 import ./part { Harmony }
 import ./progression { Progression }
@@ -14,34 +15,10 @@ import ./rewrite { Rewrite, rewrites_of }
 import ./rhythm { Rhythm }
 import ./rule { Rule }
 import ./scale { Scale }
-import ./span { Length }
 import ./spelling { Notation }
 import ./timeline { TimedChord, Timeline, follows_meter, respects, tiles }
 import ./tree { Node, NodeId, Tree }
-
-pub type Percent = Int where 0 <= it <= 100
-
-pub data Options {
-  // How many chords the progression should have, counting the anchors.
-  busyness: Size,
-  // No chord is shorter than this many ticks.
-  min_length: Length,
-  // A chord is only divided at a multiple of this many ticks, such as a beat.
-  grid: Length = 1,
-  // The chance that substitutions are tried on each anchor, and on each chord that a division
-  // makes.
-  substitution_percent: Percent = 25,
-  // The same inputs and seed give the same progression.
-  seed: Int = 0,
-}
-
-// A chord that's waiting to be divided.
-type Turn { node: NodeId, may_repeat: Bool, length: Int, tie_break: u64 }
-
-// The same chord twice in a row is no change of harmony, so that's a last resort.
-fn goes_first(a: Turn, b: Turn) -> Bool {
-  (not a.may_repeat, a.length, a.tie_break) > (not b.may_repeat, b.length, b.tie_break)
-}
+import ./turns { Turn, Turns }
 
 type Search {
   rules: [Rule],
@@ -51,7 +28,7 @@ type Search {
   tree: Tree,
   // There's one for each node of the tree.
   duties: List<Duty>,
-  turns: Heap<Turn> = Heap(),
+  turns: Turns,
 }
   // The timeline's chords are the tree's leaves, one for one.
   claim every timed in @timeline.chords { has_leaf(timed, @tree.nodes) }
@@ -99,7 +76,8 @@ pub fn run(outline: Outline, rules: [Rule], options: Options) -> Progression fai
   timeline = Timeline.new(outline, options.min_length)
   tree = plant_anchors(timeline.chords, outline.scale)
   duties = List.filled(tree.nodes.size, Duty {})
-  var search = Search { rules, options, timeline, rng: random.new(options.seed), tree, duties }
+  (rng, turns) = (random.new(options.seed), Turns.new(options.seed))
+  var search = Search { rules, options, timeline, rng, tree, duties, turns }
   search.settle(0, outline.anchors.size)
   search.divide_until_busy()
 
@@ -131,9 +109,9 @@ fn Search.divide_until_busy(edit self) {
   claim min((old self).room(), 0) <= @room() <= (old self).room()
 
   while @room() > 0 {
-    decreases (@room(), @turns.size)
+    decreases (@room(), @turns.size())
 
-    turn = @turns.pop(goes_first) else return
+    turn = @turns.pop() else return
     if @tree.nodes[turn.node].children.is_empty() { @divide(turn) }
   }
 }
@@ -150,20 +128,9 @@ fn Search.node_after(self, at: Size) -> NodeId? {
   @timeline.chords[try @timeline.wrap(at + 1)].node
 }
 
-fn Search.queue(edit self, at: Size) {
-  timed = @timeline.chords[at]
-
-  // A chord may be queued more than once, and that mustn't improve its place.
-  tie_break = random.stream(@options.seed, timed.node + 1).next()
-  for may_repeat in [false, true] {
-    turn = Turn { node: timed.node, may_repeat, length: timed.span.length(), tie_break }
-    @turns.push(turn, goes_first)
-  }
-}
-
 fn Search.divide(edit self, turn: Turn) {
   claim 0 <= @room() < (old self).room()
-    or (@room() == (old self).room() and @turns.size == old @turns.size)
+    or (@room() == (old self).room() and @turns.size() == old @turns.size())
 
   at = @position_of(turn.node)
   rules = @rules_adding(fewest: 1, most: @room())
@@ -187,7 +154,7 @@ fn Search.settle(edit self, first: Size, end: Size) {
 
   // The chords on either side get another turn too, since what fits depends on a neighbor.
   for near in first - 1..end + 1 {
-    if @timeline.wrap(near) is some(at) { @queue(at) }
+    if @timeline.wrap(near) is some(at) { @turns.add(@timeline.chords[at]) }
   }
 }
 
