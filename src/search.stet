@@ -1,7 +1,6 @@
 // Chooses which chord to elaborate next, and by which rule. The timeline has the last word.
 
 import random
-import ./chord { Chord }
 import ./duty { Duty }
 import ./explanation {
   belongs_under, brings_in_no_clash, has_leaf, has_true_causes, has_true_parents, is_made_by,
@@ -11,6 +10,7 @@ import ./options { Options }
 import ./outline { Outline, OutlineError, check_meter }
 import ./part { Harmony }
 import ./progression { Progression }
+import ./repeats { adds_repeat }
 import ./rewrite { Rewrite, rewrites_of }
 import ./rhythm { Rhythm }
 import ./rule { Rule }
@@ -205,7 +205,7 @@ fn Search.apply(edit self, at: Size, rewrite: Rewrite, may_repeat: Bool) -> Bool
 
   rhythm = Rhythm { grid: @options.grid, min_length: @options.min_length, ruler: @timeline.ruler }
   children = rewrite.children(@tree, @timeline.outline.scale, rhythm) else return false
-  if not may_repeat and @adds_repeat(at, children) { return false }
+  if not may_repeat and adds_repeat(@timeline, at, children) { return false }
   if not @duties[rewrite.host].allows(rewrite.rule.action, children) { return false }
   if @takes_resolution(at, rewrite, children) { return false }
   if not @graft(at, children) { return false }
@@ -224,31 +224,6 @@ fn Search.takes_resolution(self, at: Size, rewrite: Rewrite, children: [Node]) -
   timed = @timeline.chords[before]
   target = @tree.nodes[rewrite.target].harmony.chord
   not @duties[timed.node].allows_after(timed.chord, last.harmony.chord, target)
-}
-
-fn Search.adds_repeat(self, at: Size, children: [Node]) -> Bool {
-  @repeats_with(at, children.map(child => child.harmony.chord))
-    > @repeats_with(at, [@timeline.chords[at].chord])
-}
-
-// Counts the repeats among these chords and their neighbors, if they stood at this position.
-fn Search.repeats_with(self, at: Size, chords: [Chord]) -> Int {
-  // In a loop of one chord, what takes its place has no neighbor but itself.
-  if @timeline.wrap(at + 1) == at { return count_repeats(chords + chords.first_items(1)) }
-
-  var played = copy chords
-  if @timeline.wrap(at - 1) is some(before) { played.insert(0, @timeline.chords[before].chord) }
-  if @timeline.wrap(at + 1) is some(after) { played.push(@timeline.chords[after].chord) }
-  count_repeats(played)
-}
-
-fn count_repeats(chords: [Chord]) -> Int {
-  var repeats = 0
-  for at in 1..chords.size {
-    if chords[at].repeats(chords[at - 1]) { repeats += 1 }
-  }
-
-  repeats
 }
 
 // Puts the children in place of the chord at this position, if the timeline allows it.

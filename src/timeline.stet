@@ -108,12 +108,14 @@ fn accent_melody(outline: Outline, ruler: Ruler?) -> Melody {
   Melody { ..outline.melody, notes }
 }
 
-// Returns the position of the chord that's played at this one, which may be beyond either end. In a
-// loop, the first chord comes after the last.
-pub fn Timeline.wrap(self, at: Int) -> Size? {
-  if 0 <= at < @chords.size { return at }
-  if not @outline.is_loop or @chords.is_empty() { return none }
-  at.floor_mod(@chords.size)
+// Returns the index of the chord that's played at this one, which may be beyond either end.
+pub fn Timeline.wrap(self, at: Int) -> Size? { wrap_index(at, @chords.size, @outline.is_loop) }
+
+// In a loop, the first of the chords comes after the last.
+pub fn wrap_index(at: Int, count: Size, is_loop: Bool) -> Size? {
+  if 0 <= at < count { return at }
+  if not is_loop or count == 0 { return none }
+  at.floor_mod(count)
 }
 
 // Puts the children in place of the chord at this position, or returns false and changes nothing.

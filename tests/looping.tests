@@ -82,6 +82,16 @@ test "in a loop of one chord, the new chords are each other's only neighbors" {
   expect outcomes(outline, [away, falling_third], options_for(2)) == ["C:4 Am:4"]
 }
 
+test "in a loop of one chord, the join counts as just one repeat" {
+  outline = as_loop(in_c([anchor("C", 8)]))
+  parts = [0, 0, 5, 5].map(steps => Part { root: :steps(steps), tones: :triad })
+  pairs = Rule { name: "pairs", action: :replace, parts }
+  expect outcomes(outline, [pairs], options_for(4)) == ["C:2 C:2 Am:2 Am:2"]
+
+  // That ends the repeat at the join but starts two others, so it's a last resort.
+  expect not outcomes(outline, [pairs, falling_third], options_for(4)).has("C:2 C:2 Am:2 Am:2")
+}
+
 test "the last chord gets another turn when the first changes" {
   // C Am would be a repeat until Am has become F Am, and then it goes before the shorter G.
   enter = Rule { ..falling_third, parts: falling_third.parts.reversed(), degrees: [6] }
