@@ -1,7 +1,7 @@
 // Chooses which chord to elaborate next, and by which rule. The timeline has the last word.
 
 import random
-import ./duty { Duty }
+import ./duty { Duties }
 import ./explanation {
   belongs_under, brings_in_no_clash, has_leaf, has_true_causes, has_true_parents, is_made_by,
   plays_every_leaf, shares_out_time, starts_with_anchors, time_stays_shared_out,
@@ -26,8 +26,7 @@ type Search {
   timeline: Timeline,
   rng: random.Rng,
   tree: Tree,
-  // There's one for each node of the tree.
-  duties: List<Duty>,
+  duties: Duties,
   turns: Turns,
 }
   // The timeline's chords are the tree's leaves, one for one.
@@ -75,7 +74,7 @@ pub fn run(outline: Outline, rules: [Rule], options: Options) -> Progression fai
   check_meter(outline, options.grid)
   timeline = Timeline.new(outline, options.min_length)
   tree = plant_anchors(timeline.chords, outline.scale)
-  duties = List.filled(tree.nodes.size, Duty {})
+  duties = Duties.new(tree.nodes.size)
   (rng, turns) = (random.new(options.seed), Turns.new(options.seed))
   var search = Search { rules, options, timeline, rng, tree, duties, turns }
   search.settle(0, outline.anchors.size)
@@ -206,24 +205,11 @@ fn Search.apply(edit self, at: Size, rewrite: Rewrite, may_repeat: Bool) -> Bool
   rhythm = Rhythm { grid: @options.grid, min_length: @options.min_length, ruler: @timeline.ruler }
   children = rewrite.children(@tree, @timeline.outline.scale, rhythm) else return false
   if not may_repeat and adds_repeat(@timeline, at, children) { return false }
-  if not @duties[rewrite.host].allows(rewrite.rule.action, children) { return false }
-  if @takes_resolution(at, rewrite, children) { return false }
+  if not @duties.allow(rewrite, children, @timeline, at, @tree) { return false }
   if not @graft(at, children) { return false }
 
-  if rewrite.rule.action == :precede { @duties[rewrite.target].is_awaited = true }
-  @duties.append(@duties[rewrite.host].handed_to(children))
+  @duties.record(rewrite, children)
   true
-}
-
-// Says whether the children have a preparation that would keep a dominant from resolving.
-fn Search.takes_resolution(self, at: Size, rewrite: Rewrite, children: [Node]) -> Bool {
-  last = children.last_where(child => child.cause?.role == :prepares) else return false
-
-  // A preparation for the next chord comes after what's kept of this one.
-  before = @timeline.wrap(if rewrite.is_for_next { at } else { at - 1 }) else return false
-  timed = @timeline.chords[before]
-  target = @tree.nodes[rewrite.target].harmony.chord
-  not @duties[timed.node].allows_after(timed.chord, last.harmony.chord, target)
 }
 
 // Puts the children in place of the chord at this position, if the timeline allows it.
