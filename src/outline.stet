@@ -88,8 +88,8 @@ pub spec fn Outline.is_playable(self, min_length: Int) -> Bool {
   }
 }
 
-// Checks the outline, and returns the tick where each anchor starts, and then where the last ends.
-pub fn boundaries_of(outline: Outline, min_length: Length) -> List<Tick> fails OutlineError {
+// Returns the boundaries: the tick where each anchor starts, and then where the last ends.
+pub fn check_anchors(outline: Outline, min_length: Length) -> List<Tick> fails OutlineError {
   claim succeeds == outline.is_playable(min_length)
   claim if succeeds {
     result.size == outline.anchors.size + 1

@@ -26,11 +26,11 @@ type Stretch {
   first_bar: Int,
   // How many of a bar's beats come before each group, and then how many there are in all. These
   // aren't in ticks, which could overflow.
-  boundaries: List<Beats>,
+  group_edges: List<Beats>,
 }
   claim 1 <= @first_bar <= @start + 1
-  claim @boundaries.size == @section.groups.size + 1
-    and every count, boundary in @boundaries { boundary == @section.groups[..count].sum() }
+  claim @group_edges.size == @section.groups.size + 1
+    and every count, edge in @group_edges { edge == @section.groups[..count].sum() }
 
 // It leaves out the sections that would start after the last tick.
 pub type Ruler { pub readonly meter: Meter, stretches: List<Stretch> }
@@ -54,7 +54,7 @@ internal fn Ruler.new(meter: Meter) -> Ruler {
       stretch.section == meter.sections[earlier] and stretch.start == meter.start_of(earlier)
     }
 
-    stretch = Stretch { section, start, first_bar, boundaries: boundaries_of(section) }
+    stretch = Stretch { section, start, first_bar, group_edges: group_edges_of(section) }
     stretches.push(stretch)
     start = stretch.end_after(section.bars) else break
     first_bar += section.bars
@@ -63,24 +63,24 @@ internal fn Ruler.new(meter: Meter) -> Ruler {
   Ruler { meter, stretches }
 }
 
-fn boundaries_of(section: Section) -> List<Beats> {
+fn group_edges_of(section: Section) -> List<Beats> {
   claim result.size == section.groups.size + 1
-    and every count, boundary in result { boundary == section.groups[..count].sum() }
+    and every count, edge in result { edge == section.groups[..count].sum() }
 
-  var boundaries: List<Beats> = [0]
+  var group_edges: List<Beats> = [0]
   for index, beats in section.groups {
-    invariant boundaries.size == index + 1 and boundaries[index] <= index * (1 << 63)
+    invariant group_edges.size == index + 1 and group_edges[index] <= index * (1 << 63)
 
-    boundaries.push(boundaries[index] + beats)
+    group_edges.push(group_edges[index] + beats)
   }
 
-  boundaries
+  group_edges
 }
 
 fn Stretch.beats_per_bar(self) -> i128 {
   claim result == @section.beats() and result >= 1
 
-  @boundaries[@boundaries.size - 1]
+  @group_edges[@group_edges.size - 1]
 }
 
 fn Stretch.end_after(self, bars: Int) -> Tick? { @tick_of(try @beats_per_bar().checked_mul(bars)) }
@@ -139,8 +139,8 @@ fn Stretch.around(self, beats: Int, strength: Strength) -> (i128, i128) {
   match strength {
     :barline => (barline, barline + @beats_per_bar())
     :group => {
-      next = @boundaries.partition_point(boundary => boundary <= in_bar)
-      (barline + @boundaries[next - 1], barline + @boundaries[next])
+      next = @group_edges.partition_point(edge => edge <= in_bar)
+      (barline + @group_edges[next - 1], barline + @group_edges[next])
     }
     :beat | :off_beat => (beats, i128(beats) + 1)
   }

@@ -105,20 +105,21 @@ fn plant_anchors(anchors: [TimedChord], key: Scale) -> Tree {
 }
 
 fn Search.divide_until_busy(edit self) {
-  claim min((old self).room(), 0) <= @room() <= (old self).room()
+  claim min((old self).chords_wanted(), 0) <= @chords_wanted() <= (old self).chords_wanted()
 
-  while @room() > 0 {
-    decreases (@room(), @turns.size())
+  while @chords_wanted() > 0 {
+    decreases (@chords_wanted(), @turns.size())
 
     turn = @turns.pop() else return
     if @tree.nodes[turn.node].children.is_empty() { @divide(turn) }
   }
 }
 
-// How many more chords are wanted.
-fn Search.room(self) -> Int { @options.busyness - @timeline.chords.size }
+// How many more chords the busyness asks for. It's negative if the anchors alone are too many.
+fn Search.chords_wanted(self) -> Int { @options.busyness - @timeline.chords.size }
 
-fn Search.position_of(self, leaf: NodeId) -> Size {
+// Returns the index of a leaf's chord in the timeline. Each `at` in this file is such an index.
+fn Search.index_of(self, leaf: NodeId) -> Size {
   start = @tree.nodes[leaf].span.start
   @timeline.chords.partition_point(timed => timed.span.start < start)
 }
@@ -128,26 +129,26 @@ fn Search.node_after(self, at: Size) -> NodeId? {
 }
 
 fn Search.divide(edit self, turn: Turn) {
-  claim 0 <= @room() < (old self).room()
-    or (@room() == (old self).room() and @turns.size() == old @turns.size())
+  claim 0 <= @chords_wanted() < (old self).chords_wanted()
+    or (@chords_wanted() == (old self).chords_wanted() and @turns.size() == old @turns.size())
 
-  at = @position_of(turn.node)
-  rules = @rules_adding(fewest: 1, most: @room())
+  at = @index_of(turn.node)
+  rules = @rules_adding(fewest: 1, most: @chords_wanted())
   if @apply_one(at, rules, turn.may_repeat) is some(made) { @settle(at, at + made) }
 }
 
 // A substitution adds no chord, so busyness can't say when to stop. Each chord gets one chance.
 fn Search.offer_substitution(edit self, at: Size) {
-  claim @room() == (old self).room()
+  claim @chords_wanted() == (old self).chords_wanted()
 
   if @rng.below(100) >= @options.substitution_percent { return }
 
   _ = @apply_one(at, @rules_adding(fewest: 0, most: 0), may_repeat: false)
 }
 
-// Finishes the new chords at the positions `first..end`, and queues them to be divided.
+// Finishes the new chords at the indexes `first..end`, and queues them to be divided.
 fn Search.settle(edit self, first: Size, end: Size) {
-  claim @room() == (old self).room()
+  claim @chords_wanted() == (old self).chords_wanted()
 
   for at in first..end { @offer_substitution(at) }
 
@@ -173,7 +174,7 @@ fn Search.rules_adding(self, fewest: Int, most: Int) -> List<Size> {
 
 // Draws rules by weight until one fits, and returns how many chords it made.
 fn Search.apply_one(edit self, at: Size, take untried: List<Size>, may_repeat: Bool) -> Size? {
-  claim @room() == (old self).room() - ((result else 1) - 1)
+  claim @chords_wanted() == (old self).chords_wanted() - ((result else 1) - 1)
   claim if result is some(made) {
     any index in old untried { made == @rules[index].chords_added() + 1 }
   }
@@ -199,7 +200,8 @@ fn Search.apply_one(edit self, at: Size, take untried: List<Size>, may_repeat: B
 fn Search.apply(edit self, at: Size, rewrite: Rewrite, may_repeat: Bool) -> Bool {
   proved require at < @timeline.chords.size and @rules.has(rewrite.rule)
   proved require rewrite.is_at(@timeline.chords[at].node, @node_after(at))
-  claim @room() == (old self).room() - if result { rewrite.rule.chords_added() } else { 0 }
+  claim @chords_wanted()
+    == (old self).chords_wanted() - if result { rewrite.rule.chords_added() } else { 0 }
   claim result or @timeline.chords == old @timeline.chords
 
   rhythm = Rhythm { grid: @options.grid, min_length: @options.min_length, ruler: @timeline.ruler }
@@ -212,7 +214,7 @@ fn Search.apply(edit self, at: Size, rewrite: Rewrite, may_repeat: Bool) -> Bool
   true
 }
 
-// Puts the children in place of the chord at this position, if the timeline allows it.
+// Puts the children in place of the chord at this index, if the timeline allows it.
 fn Search.graft(edit self, at: Size, children: [Node]) -> Bool {
   proved require at < @timeline.chords.size
   proved require every child in children {
@@ -225,7 +227,7 @@ fn Search.graft(edit self, at: Size, children: [Node]) -> Bool {
     }
   }
 
-  claim @room() == (old self).room() - if result { children.size - 1 } else { 0 }
+  claim @chords_wanted() == (old self).chords_wanted() - if result { children.size - 1 } else { 0 }
 
   (host, first) = (@timeline.chords[at].node, @tree.nodes.size)
   if not @timeline.replace(at, children, first) { return false }

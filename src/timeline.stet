@@ -4,7 +4,7 @@
 
 import ./chord { Chord }
 import ./melody { Melody, Note, one_pass_is_enough }
-import ./outline { Outline, OutlineError, boundaries_of }
+import ./outline { Outline, OutlineError, check_anchors }
 import ./ruler { Ruler }
 import ./span { Length, Span, Tick }
 import ./tree { Node, NodeId }
@@ -78,7 +78,7 @@ pub fn Timeline.new(outline: Outline, min_length: Length) -> Timeline fails Outl
       and result.chords.size == outline.anchors.size
   }
 
-  boundaries = boundaries_of(outline, min_length)
+  boundaries = check_anchors(outline, min_length)
   chords = List.filled_by(outline.anchors.size, anchor => TimedChord {
     span: Span { start: boundaries[anchor], end: boundaries[anchor + 1] },
     chord: outline.anchors[anchor].chord,
@@ -118,7 +118,7 @@ pub fn wrap_index(at: Int, count: Size, is_loop: Bool) -> Size? {
   at.floor_mod(count)
 }
 
-// Puts the children in place of the chord at this position, or returns false and changes nothing.
+// Puts the children in place of the chord at this index, or returns false and changes nothing.
 // Their ids in the tree count up from `first`.
 pub fn Timeline.replace(edit self, at: Size, children: [Node], first: NodeId) -> Bool {
   require at < @chords.size
@@ -149,7 +149,7 @@ pub fn Timeline.replace(edit self, at: Size, children: [Node], first: NodeId) ->
 
   replaced = @chords[at]
   pieces = timed_chords(children, replaced.anchor, first)
-  if not fills(pieces, replaced.span) { return false }
+  if not is_tiling(pieces, replaced.span) { return false }
   if not children.all(child => @allows(child, replaced)) { return false }
 
   @chords.replace_range(at, at + 1, pieces)
@@ -165,7 +165,7 @@ fn timed_chords(nodes: [Node], anchor: Size, first: NodeId) -> List<TimedChord> 
   })
 }
 
-fn fills(pieces: [TimedChord], span: Span) -> Bool {
+fn is_tiling(pieces: [TimedChord], span: Span) -> Bool {
   claim result == tiles(pieces, span.start, span.end)
 
   var reached = span.start
