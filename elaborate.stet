@@ -21,10 +21,6 @@ import ./src/spelling
 import ./src/timeline
 import ./src/tree
 
-pub type Strength = meter.Strength
-
-pub type Ruler = ruler.Ruler
-
 // Pitch
 pub type PitchClass = pitch.PitchClass
 pub type Intervals = pitch.Intervals
@@ -43,6 +39,11 @@ pub type Span = span.Span
 pub type Meter = meter.Meter
 pub type Section = meter.Section
 pub type Count = meter.Count
+
+// How strong a tick is. It's public because `Meter.strength` returns it, which the claims of
+// `expand` rest on. That's a spec function, so a caller needs this type only to write claims of its
+// own.
+pub type Strength = meter.Strength
 
 // The outline
 pub type Outline = outlines.Outline
@@ -73,6 +74,11 @@ pub type Notation = spelling.Notation
 pub type NodeId = tree.NodeId
 pub type Cause = tree.Cause
 pub type Role = tree.Role
+
+// A meter that's laid out along the ticks. It's public only because `Progression.ruler` holds one.
+// A caller can't build one or ask it about a tick, and should use `Progression.position` and
+// `Progression.chart`.
+pub type Ruler = ruler.Ruler
 
 // Divides the longest chord by one of the rules, again and again, until there are
 // `options.busyness` chords or no rule fits. The result's `shortfall` says which it was.

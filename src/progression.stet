@@ -2,9 +2,9 @@
 
 import ./ruler { Position, Ruler }
 import ./scale { Scale }
+import ./span { Tick }
 import ./timeline { TimedChord }
 import ./tree { Node, NodeId, Tree }
-import ./span { Tick }
 
 pub data Progression {
   scale: Scale,
@@ -13,7 +13,8 @@ pub data Progression {
   tree: Tree,
   // How many chords it's short of the busyness, because no rule fitted any more.
   shortfall: Size,
-  // The outline's meter, in the form that finds a chord's position.
+  // The outline's meter, in the form that `position` and `chart` work from. Call those instead. All
+  // that a caller can read of it is its `meter`.
   ruler: Ruler? = none,
 }
 
